@@ -1,0 +1,150 @@
+// The language's values, and the storage that each one takes.
+//
+// A value never changes once something else holds it, and counts in full wherever it's kept, even
+// though copies really share their memory. So its size is known without looking inside it, and
+// bounds the work of comparing or printing it.
+import ./sequence { Sequence }
+
+pub type Value =
+  | nothing
+  | truth(Bool)
+  | number(Int)
+  | text(Frozen<Text>)
+  | list(Frozen<Items>)
+  | function(Int)  // its position among the functions of all the lesson's programs
+
+const bytes_per_cell = 8
+const header_cells = 2  // what an empty text or list takes
+
+// A mistake that a running program made. It ends only the computation that made it.
+pub data Mistake { message: Text }
+
+pub fn mistake(message: Str) -> Mistake { Mistake { message } }
+
+pub fn cells_for_bytes(count: Size) -> Int { count.ceil_div(bytes_per_cell) }
+
+pub fn Value.of_text(take text: Text) -> Value { :text(Frozen.of(text)) }
+
+pub fn Value.of_list(values: [Value]) -> Value {
+  var items = Items { values: Sequence.new(), cells: header_cells }
+  for value in values { items.push(value) }
+  :list(Frozen.of(items))
+}
+
+pub fn Value.cells(self) -> Int {
+  match self {
+    :text(text) => header_cells + cells_for_bytes(text.size)
+    :list(items) => items.cells
+    :nothing | :truth(_) | :number(_) | :function(_) => 1
+  }
+}
+
+// Names the kind of value, for a message.
+pub fn Value.kind(self) -> Str {
+  match self {
+    :nothing => "nothing"
+    :truth(_) => "a truth value"
+    :number(_) => "a number"
+    :text(_) => "a text"
+    :list(_) => "a list"
+    :function(_) => "a function"
+  }
+}
+
+// A list's items, and the cells that the whole list takes.
+pub type Items { values: Sequence<Value>, pub readonly cells: Int }
+
+pub fn Items.size(self) -> Int { @values.size }
+
+pub fn Items.at(self, index: Int) -> read Value { @values.at(index) }
+
+pub fn Items.push(edit self, value: Value) {
+  @cells += value.cells()
+  @values.push(value)
+}
+
+pub fn Items.remove_last(edit self) {
+  @cells -= @at(@size() - 1).cells()
+  @values.remove_last()
+}
+
+pub fn Items.change_at(edit self, index: Int, change: nonblocking fn(edit Value)) {
+  before = @at(index).cells()
+  @values.change_at(index, change)
+  @cells += @at(index).cells() - before
+}
+
+// Goes through a value in the order that it's written. It doesn't recurse, because a program can
+// nest lists as deeply as its storage allows.
+type Walk { first: Value?, open: List<OpenList> = [] }
+
+data OpenList { items: Frozen<Items>, next: Int = 0 }
+
+type Visit = value(Value) | end_of_list
+
+fn Walk.next(edit self) -> Visit? {
+  var value = Value.nothing
+  if @first.take() is some(first) {
+    value = first
+  } else {
+    edit list = try @open.last()
+    if list.next == list.items.size() {
+      @open.pop()
+      return :end_of_list
+    }
+
+    value = list.items.at(list.next)
+    list.next += 1
+  }
+
+  if value is :list(items) { @open.push(OpenList { items }) }
+  :value(value)
+}
+
+pub fn Value.equals(self, other: Value) -> Bool {
+  if self is not :list(_) { return self == other }
+
+  var left = Walk { first: self }, right = Walk { first: other }
+  loop {
+    match (left.next(), right.next()) {
+      (none, none) => return true
+      (some(:value(:list(_))), some(:value(:list(_)))) => {}
+      (a, b) => if a != b { return false }
+    }
+  }
+}
+
+// Returns the value as `print` shows it. A text only has quotes when it's inside a list.
+pub fn Value.display(self) -> Text {
+  if self is :text(text) { text.value } else { @written() }
+}
+
+// Returns the value as a program would write it.
+pub fn Value.written(self) -> Text {
+  var walk = Walk { first: self }, out = "", needs_comma = false
+  while walk.next() is some(visit) {
+    :value(value) = visit else {
+      out.add("]")
+      needs_comma = true
+      continue
+    }
+
+    if needs_comma { out.add(", ") }
+    needs_comma = value is not :list(_)
+    match value {
+      :nothing => out.add("nothing")
+      :truth(truth) => out.add("{truth}")
+      :number(number) => out.add_int(number)
+      :text(text) => out.add(quoted(text.value))
+      :list(_) => out.add("[")
+      :function(_) => out.add("<function>")
+    }
+  }
+
+  out
+}
+
+fn quoted(text: Str) -> Text {
+  escaped = text.replace("\\", "\\\\").replace("\"", "\\\"").replace("\n", "\\n")
+  "\"{escaped}\""
+}
