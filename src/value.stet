@@ -51,6 +51,20 @@ pub fn Value.kind(self) -> Str {
   }
 }
 
+pub fn Value.mismatch(self, expected: Str) -> Mistake {
+  mistake("expected {expected}, but got {@kind()}")
+}
+
+pub fn Value.as_number(self) -> Int {
+  :number(number) = self else fail @mismatch("a number")
+  number
+}
+
+pub fn Value.as_truth(self) -> Bool {
+  :truth(truth) = self else fail @mismatch("true or false")
+  truth
+}
+
 // A list's items, and the cells that the whole list takes.
 pub type Items { values: Sequence<Value>, pub readonly cells: Int }
 

@@ -1,0 +1,79 @@
+// Compiles a program in one pass over its tokens. This is the only work on a pupil's program that
+// isn't paid for in steps, so it has to take time in proportion to the source.
+part expressions
+
+import ./code { Function, Instruction, Op }
+import ./lexer { Kind, Mark, SyntaxError, Token }
+import ./operators { Operator }
+import ./value { Value }
+
+// The compiler recurses, so without a limit one pupil's file could overflow its stack.
+const max_nesting = 200
+
+type Compiler { tokens: List<Token>, at: Int = 0, nesting: Int = 0, body: Body = Body {} }
+
+// The function that's being compiled.
+type Body { function: Function = Function {} }
+
+// Returns the program's functions. The first is its top level.
+pub fn compile(source: Str) -> List<Function> {
+  var compiler = Compiler { tokens: lexer.tokenize(source) }
+  compiler.require_mark(:return_word)
+  compiler.expression()
+  if compiler.next() != :end_of_file { fail compiler.unexpected("the end of the file") }
+  compiler.emit(:give_back)
+  [compiler.body.function]
+}
+
+fn Compiler.next(self) -> read Kind { @tokens[@at].kind }
+
+fn Compiler.next_is(self, mark: Mark) -> Bool { @next() == :mark(mark) }
+
+fn Compiler.eat(edit self, mark: Mark) -> Bool {
+  if not @next_is(mark) { return false }
+  @at += 1
+  true
+}
+
+fn Compiler.require_mark(edit self, mark: Mark) {
+  if not @eat(mark) { fail @unexpected("'{mark.text}'") }
+}
+
+// The line of the last token that was consumed.
+fn Compiler.line(self) -> Int { @tokens[max(@at - 1, 0)].line }
+
+fn Compiler.error(self, message: Str) -> SyntaxError { SyntaxError { line: @line(), message } }
+
+fn Compiler.unexpected(self, expected: Str) -> SyntaxError {
+  message = "expected {expected}, but found {@next().describe()}"
+  SyntaxError { line: @tokens[@at].line, message }
+}
+
+fn Compiler.descend(edit self) {
+  if @nesting == max_nesting { fail @error("this is nested more than {max_nesting} deep") }
+  @nesting += 1
+}
+
+fn Compiler.ascend(edit self) { @nesting -= 1 }
+
+// The position of the next instruction to be emitted.
+fn Compiler.here(self) -> Int { @body.function.code.size }
+
+fn Compiler.emit(edit self, take op: Op) {
+  @body.function.code.push(Instruction { op, line: @line() })
+}
+
+// Emits a jump whose target isn't known yet, and returns its position for `land`.
+fn Compiler.emit_forward(edit self, take op: Op) -> Int {
+  @emit(op)
+  @here() - 1
+}
+
+// Points the jump at `position` to the next instruction.
+fn Compiler.land(edit self, position: Int) {
+  here = @here()
+  match edit @body.function.code[position].op {
+    :short_circuit(_, target) => target = here
+    else => panic("only a jump has a target")
+  }
+}

@@ -1,0 +1,99 @@
+// Runs one computation's operations.
+//
+// An operation is priced once, paid for in as many installments as it takes, and only then carried
+// out, all at once. One that stalls has changed nothing but what it owes. That is why pauses never
+// alter a program's output or its count of steps.
+import ./code { Function, Instruction, Op }
+import ./meter { Meter }
+import ./operators
+import ./stack { Slot, Stack, Stalled }
+import ./value { Value }
+
+// An operation costs one step, and one more for each this many cells that it goes through.
+const cells_per_step = 4
+
+// A call in progress. Its arguments and variables begin at `base`, just above the function itself.
+data Frame { function: Int, next: Int = 0, base: Int }
+
+pub type Computation {
+  pub readonly stack: Stack,
+  frame: Frame,
+  owed: Int? = none,  // none until the next operation has been priced
+}
+
+// Why `advance` returned.
+pub type Stop = finished
+
+// The caller has to check the number of arguments, and charge for the stack.
+pub fn Computation.new(function: Int, arguments: [Value]) -> Computation {
+  stack = Stack.of([Value.function(function)] + arguments)
+  Computation { stack, frame: Frame { function, base: 1 } }
+}
+
+fn Computation.instruction(self, functions: [Function]) -> read Instruction {
+  from functions
+
+  functions[@frame.function].code[@frame.next]
+}
+
+pub fn Computation.line(self, functions: [Function]) -> Int { @instruction(functions).line }
+
+// Runs until there's a reason to stop. Fails with Stalled or a Mistake, at the operation concerned.
+// A finished computation has just its answer on the stack.
+pub fn Computation.advance(edit self, functions: [Function], edit meter: Meter) -> Stop {
+  loop {
+    op = @instruction(functions).op
+    if @owed is none { @set_price(@work(op)) }
+    @pay(edit meter)
+    next = @execute(op, edit meter) else return :finished
+    @go_to(next)
+  }
+}
+
+// Returns the number of cells that the operation may have to go through.
+fn Computation.work(self, op: Op) -> Int {
+  match op {
+    :binary(operator) => operator.work(@stack.peek(1), @stack.peek(0))
+    else => 0
+  }
+}
+
+fn Computation.set_price(edit self, work: Int) { @owed = 1 + work / cells_per_step }
+
+fn Computation.pay(edit self, edit meter: Meter) {
+  owed = @owed else panic("an operation is priced before it's paid for")
+  rest = owed - meter.pay(owed)
+  @owed = rest
+  if rest > 0 { fail Stalled { wanted: 0 } }
+}
+
+fn Computation.go_to(edit self, next: Int) {
+  @frame.next = next
+  @owed = none
+}
+
+// Returns the position of the operation to do next, or none if the computation has finished.
+fn Computation.execute(edit self, op: Op, edit meter: Meter) -> Int? {
+  match op {
+    :constant(value) => @stack.replace(edit meter, 0, Slot.borrowed(value))
+    :binary(operator) => @put(edit meter, 2, operator.apply(@stack.peek(1), @stack.peek(0)))
+    :negate => @put(edit meter, 1, operators.negate(@stack.peek(0)))
+    :invert => @put(edit meter, 1, :truth(not @stack.peek(0).as_truth()))
+    :short_circuit(decisive, target) => {
+      if @stack.peek(0).as_truth() == decisive { return target }
+      @stack.drop(edit meter, 1)
+    }
+    :check_truth => _ = @stack.peek(0).as_truth()
+    :give_back => {
+      @put(edit meter, @stack.slots.size - @frame.base + 1, @stack.peek(0))
+      return none
+    }
+  }
+
+  @frame.next + 1
+}
+
+// Replaces the top `count` slots with a value that's charged in full.
+fn Computation.put(edit self, edit meter: Meter, count: Int, take value: Value) {
+  @stack.replace(edit meter, count, Slot.owned(value))
+}
