@@ -5,12 +5,19 @@ import ./value { Value }
 
 pub type Op =
   | constant(Value)
+  | load(slot: Int)
+  | keep  // charges the top in full, as it becomes a variable
+  | store(slot: Int)
+  | drop(count: Int)
   | binary(Operator)
   | negate
   | invert
   | short_circuit(Bool, target: Int)  // jumps if the top is this truth value, or else drops it
   | check_truth
-  | give_back  // returns from the function
+  | jump(target: Int, dropped: Int)
+  | jump_unless(target: Int)
+  | next_number(exit: Int)  // given a position and an end, pushes the position and advances it
+  | give_back               // returns from the function
 
 pub data Instruction { op: Op, line: Int }
 

@@ -1,6 +1,6 @@
 // Compiles a program in one pass over its tokens. This is the only work on a pupil's program that
 // isn't paid for in steps, so it has to take time in proportion to the source.
-part expressions
+part expressions, statements
 
 import ./code { Function, Instruction, Op }
 import ./lexer { Kind, Mark, SyntaxError, Token }
@@ -13,14 +13,22 @@ const max_nesting = 200
 type Compiler { tokens: List<Token>, at: Int = 0, nesting: Int = 0, body: Body = Body {} }
 
 // The function that's being compiled.
-type Body { function: Function = Function {} }
+type Body {
+  function: Function = Function {},
+  slots: List<Text?> = [],  // the name of each slot that's in scope
+  slot_of: Map<Text, Int> = Map(),
+  loops: List<Loop> = [],
+}
+
+// `slots` is how many are in scope at `start`, and `exits` are the jumps out of the loop.
+data Loop { start: Int, slots: Int, exits: List<Int> }
 
 // Returns the program's functions. The first is its top level.
 pub fn compile(source: Str) -> List<Function> {
   var compiler = Compiler { tokens: lexer.tokenize(source) }
-  compiler.require_mark(:return_word)
-  compiler.expression()
-  if compiler.next() != :end_of_file { fail compiler.unexpected("the end of the file") }
+  compiler.statements()
+  if compiler.next() != :end_of_file { fail compiler.unexpected("a statement") }
+  compiler.emit(:constant(:nothing))
   compiler.emit(:give_back)
   [compiler.body.function]
 }
@@ -37,6 +45,12 @@ fn Compiler.eat(edit self, mark: Mark) -> Bool {
 
 fn Compiler.require_mark(edit self, mark: Mark) {
   if not @eat(mark) { fail @unexpected("'{mark.text}'") }
+}
+
+fn Compiler.require_name(edit self) -> Text {
+  :name(name) = copy @next() else fail @unexpected("a name")
+  @at += 1
+  name
 }
 
 // The line of the last token that was consumed.
@@ -73,7 +87,31 @@ fn Compiler.emit_forward(edit self, take op: Op) -> Int {
 fn Compiler.land(edit self, position: Int) {
   here = @here()
   match edit @body.function.code[position].op {
-    :short_circuit(_, target) => target = here
+    :short_circuit(_, target) | :jump(target, _) | :jump_unless(target) => target = here
+    :next_number(exit) => exit = here
     else => panic("only a jump has a target")
+  }
+}
+
+// Names the slot that's on top of the stack.
+fn Compiler.declare(edit self, name: Str) {
+  if @body.slot_of.has(name) { fail @error("there is already a variable called '{name}'") }
+  @body.slot_of[name] = @body.slots.size
+  @body.slots.push(name)
+}
+
+fn Compiler.variable_slot(self, name: Str) -> Int {
+  @body.slot_of.get(name) else fail @error("there is no variable called '{name}' here")
+}
+
+// Drops all but the first `count` slots.
+fn Compiler.close_scope(edit self, count: Int) {
+  if @body.slots.size > count { @emit(:drop(@body.slots.size - count)) }
+  @forget_slots(count)
+}
+
+fn Compiler.forget_slots(edit self, count: Int) {
+  for slot in @body.slots.split_off(count) {
+    if slot is some(name) { _ = @body.slot_of.swap_remove(name) }
   }
 }

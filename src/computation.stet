@@ -76,6 +76,12 @@ fn Computation.go_to(edit self, next: Int) {
 fn Computation.execute(edit self, op: Op, edit meter: Meter) -> Int? {
   match op {
     :constant(value) => @stack.replace(edit meter, 0, Slot.borrowed(value))
+    :load(slot) => {
+      @stack.replace(edit meter, 0, Slot.borrowed(@stack.slots[@frame.base + slot].value))
+    }
+    :keep => @put(edit meter, 1, @stack.peek(0))
+    :store(slot) => @assign(edit meter, 1, @frame.base + slot, copy @stack.peek(0))
+    :drop(count) => @stack.drop(edit meter, count)
     :binary(operator) => @put(edit meter, 2, operator.apply(@stack.peek(1), @stack.peek(0)))
     :negate => @put(edit meter, 1, operators.negate(@stack.peek(0)))
     :invert => @put(edit meter, 1, :truth(not @stack.peek(0).as_truth()))
@@ -84,6 +90,20 @@ fn Computation.execute(edit self, op: Op, edit meter: Meter) -> Int? {
       @stack.drop(edit meter, 1)
     }
     :check_truth => _ = @stack.peek(0).as_truth()
+    :jump(target, dropped) => {
+      @stack.drop(edit meter, dropped)
+      return target
+    }
+    :jump_unless(target) => {
+      holds = @stack.peek(0).as_truth()
+      @stack.drop(edit meter, 1)
+      if not holds { return target }
+    }
+    :next_number(exit) => {
+      position = @stack.peek(1).as_number()
+      if position >= @stack.peek(0).as_number() { return exit }
+      @begin_pass(edit meter, Slot.owned(:number(position)), position + 1)
+    }
     :give_back => {
       @put(edit meter, @stack.slots.size - @frame.base + 1, @stack.peek(0))
       return none
@@ -96,4 +116,16 @@ fn Computation.execute(edit self, op: Op, edit meter: Meter) -> Int? {
 // Replaces the top `count` slots with a value that's charged in full.
 fn Computation.put(edit self, edit meter: Meter, count: Int, take value: Value) {
   @stack.replace(edit meter, count, Slot.owned(value))
+}
+
+// Drops the top `count` slots, and puts a value in the slot at `index`.
+fn Computation.assign(edit self, edit meter: Meter, count: Int, index: Int, value: Value) {
+  @stack.update(edit meter, count, index, value.cells(), held => held = value)
+}
+
+// Pushes a `for` loop's variable, and advances the loop. Only the push can stall, so it comes
+// first.
+fn Computation.begin_pass(edit self, edit meter: Meter, take variable: Slot, next_position: Int) {
+  @stack.replace(edit meter, 0, variable)
+  @assign(edit meter, 0, @stack.slots.size - 3, :number(next_position))
 }

@@ -62,3 +62,49 @@ test "each operation is a step, and long texts cost more" {
   long = "x".repeat(800)
   expect run("return \"{long}\" + \"{long}\"").steps == 4 + 2 * 102 / 4
 }
+
+fn answer(source: Str) -> Text { run(source).answer }
+
+test "variables, branches and loops" {
+  expect answer("") == "nothing"
+  expect answer("let a = 1; let b = a; a = a + 5; return a * 10 + b") == "61"
+  expect answer(`if true { let a = 1 }; let a = 2; return a`) == "2"
+  expect answer(`let n = 0; for i in 2..5 { n = n * 10 + i; i = 9 }; return n`) == "234"
+  expect answer(`for i in 5..2 { return i }`) == "nothing"
+  expect answer(`while true {}`) == "out of steps"
+  expect answer(`let s = "x"; while true { s = s + s }`) == "out of memory"
+
+  (n, size) = each((1, "1"), (2, "2"), (3, "3"))
+  branches = "if n == 1 \{ return 1 } else if n == 2 \{ return 2 }\n\nelse \{ return 3 }"
+  expect answer("let n = {n}\n{branches}") == size
+}
+
+test "break and continue leave the variables of their loop behind" {
+  source = `
+    let total = 0
+    for i in 0..9 {
+      let odd = i % 2 == 1
+      if odd { continue }
+      let j = 0
+      while true { let k = j; if k == i { break }; j = k + 1 }
+      if i == 6 { break }
+      total = total * 10 + j
+    }
+    let after = 7
+    return total * 10 + after
+    `
+  expect answer(source) == "247"
+}
+
+test answer {
+  "let a = 1\nlet a = 2"   => "line 2: there is already a variable called 'a'"
+  "a = 1"                  => "line 1: there is no variable called 'a' here"
+  "let a = a"              => "line 1: there is no variable called 'a' here"
+  "let if = 1"             => "line 1: expected a name, but found 'if'"
+  "let a = 1 2"            => "line 1: expected the end of the line, but found '2'"
+  "break"                  => "line 1: 'break' belongs inside a loop"
+  "}"                      => "line 1: expected a statement, but found '}'"
+  "if true \{"             => "line 1: expected '}', but found the end of the file"
+  "\n\nif 1 \{}"           => "line 3: expected true or false, but got a number"
+  "if true \{".repeat(999) => "line 1: this is nested more than 200 deep"
+}

@@ -93,6 +93,8 @@ fn Compiler.primary(edit self) {
     return @require_mark(:close_paren)
   }
 
+  if @next() is :name(_) { return @emit(:load(@variable_slot(@require_name()))) }
+
   constant: Value = match @next() {
     :number(number) => :number(number)
     :text(text) => Value.of_text(text)

@@ -1,0 +1,134 @@
+// Compiles statements. Between statements, a call's part of the stack holds just its variables.
+part of compiler
+
+// Compiles up to the closing brace or the end of the file, and leaves that token.
+fn Compiler.statements(edit self) {
+  loop {
+    while @next() is :end_of_line | :mark(:semicolon) { @at += 1 }
+    if @next() is :end_of_file | :mark(:close_brace) { return }
+    @statement()
+    if not ends_statement(@next()) { fail @unexpected("the end of the line") }
+  }
+}
+
+fn ends_statement(kind: Kind) -> Bool {
+  kind is :end_of_line | :end_of_file | :mark(:semicolon | :close_brace)
+}
+
+fn Compiler.block(edit self) {
+  @descend()
+  @require_mark(:open_brace)
+  outside = @body.slots.size
+  @statements()
+  @require_mark(:close_brace)
+  @close_scope(outside)
+  @ascend()
+}
+
+fn Compiler.statement(edit self) {
+  if @eat(:let_word) { return @let_statement() }
+  if @eat(:if_word) { return @if_statement() }
+  if @eat(:while_word) { return @while_statement() }
+  if @eat(:for_word) { return @for_statement() }
+  if @eat(:break_word) { return @break_statement() }
+  if @eat(:continue_word) { return @continue_statement() }
+  if @eat(:return_word) { return @return_statement() }
+  if @next() is not :name(_) { fail @unexpected("a statement") }
+  @assignment()
+}
+
+fn Compiler.let_statement(edit self) {
+  name = @require_name()
+  @require_mark(:assign)
+  @expression()
+  @emit(:keep)
+  @declare(name)
+}
+
+fn Compiler.assignment(edit self) {
+  slot = @variable_slot(@require_name())
+  @require_mark(:assign)
+  @expression()
+  @emit(:store(slot))
+}
+
+fn Compiler.return_statement(edit self) {
+  if ends_statement(@next()) { @emit(:constant(:nothing)) } else { @expression() }
+  @emit(:give_back)
+}
+
+fn Compiler.if_statement(edit self) {
+  var exits = List<Int>()
+  loop {
+    @expression()
+    skip = @emit_forward(:jump_unless(0))
+    @block()
+    if not @eat_else() {
+      @land(skip)
+      break
+    }
+
+    exits.push(@emit_forward(:jump(0, 0)))
+    @land(skip)
+    if not @eat(:if_word) {
+      @block()
+      break
+    }
+  }
+
+  for exit in exits { @land(exit) }
+}
+
+// An `else` may begin a later line.
+fn Compiler.eat_else(edit self) -> Bool {
+  before = @at
+  while @next() == :end_of_line { @at += 1 }
+  if @eat(:else_word) { return true }
+  @at = before
+  false
+}
+
+fn Compiler.while_statement(edit self) {
+  start = @here()
+  @expression()
+  exit = @emit_forward(:jump_unless(0))
+  @loop_body(Loop { start, slots: @body.slots.size, exits: [exit] })
+}
+
+// The loop keeps its position and its end in two slots that have no names.
+fn Compiler.for_statement(edit self) {
+  name = @require_name()
+  @require_mark(:in_word)
+  outside = @body.slots.size
+  @expression()
+  @require_mark(:dots)
+  @expression()
+  @body.slots.extend([none, none])
+
+  start = @emit_forward(:next_number(0))
+  enclosing = Loop { start, slots: @body.slots.size, exits: [start] }
+  @declare(name)
+  @loop_body(enclosing)
+  @close_scope(outside)
+}
+
+fn Compiler.loop_body(edit self, take enclosing: Loop) {
+  @body.loops.push(enclosing)
+  @block()
+  @continue_statement()
+  finished = @body.loops.remove(@body.loops.size - 1)
+  @forget_slots(finished.slots)
+  for exit in finished.exits { @land(exit) }
+}
+
+fn Compiler.break_statement(edit self) {
+  enclosing = @body.loops.last() else fail @error("'break' belongs inside a loop")
+  dropped = @body.slots.size - enclosing.slots
+  exit = @emit_forward(:jump(0, dropped))
+  @body.loops[@body.loops.size - 1].exits.push(exit)
+}
+
+fn Compiler.continue_statement(edit self) {
+  enclosing = @body.loops.last() else fail @error("'continue' belongs inside a loop")
+  @emit(:jump(enclosing.start, @body.slots.size - enclosing.slots))
+}
