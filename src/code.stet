@@ -17,6 +17,7 @@ pub type Op =
   | jump(target: Int, dropped: Int)
   | jump_unless(target: Int)
   | next_number(exit: Int)  // given a position and an end, pushes the position and advances it
+  | call(arguments: Int)    // the function is below its arguments
   | give_back               // returns from the function
 
 pub data Instruction { op: Op, line: Int }

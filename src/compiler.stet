@@ -10,7 +10,14 @@ import ./value { Value }
 // The compiler recurses, so without a limit one pupil's file could overflow its stack.
 const max_nesting = 200
 
-type Compiler { tokens: List<Token>, at: Int = 0, nesting: Int = 0, body: Body = Body {} }
+type Compiler {
+  tokens: List<Token>,
+  function_numbers: Map<Text, Int>,
+  at: Int = 0,
+  nesting: Int = 0,
+  functions: List<Function> = [],  // those that are finished, in order
+  body: Body = Body {},
+}
 
 // The function that's being compiled.
 type Body {
@@ -18,19 +25,45 @@ type Body {
   slots: List<Text?> = [],  // the name of each slot that's in scope
   slot_of: Map<Text, Int> = Map(),
   loops: List<Loop> = [],
+  is_top_level: Bool = true,
 }
 
 // `slots` is how many are in scope at `start`, and `exits` are the jumps out of the loop.
 data Loop { start: Int, slots: Int, exits: List<Int> }
 
-// Returns the program's functions. The first is its top level.
-pub fn compile(source: Str) -> List<Function> {
-  var compiler = Compiler { tokens: lexer.tokenize(source) }
+// Returns the program's functions, which values refer to by their positions, counted from `first`.
+// The first is the top level, which takes the given parameters.
+pub fn compile(source: Str, first: Int = 0, parameters: [Str] = []) -> List<Function> {
+  tokens = lexer.tokenize(source)
+  var compiler = Compiler { function_numbers: number_functions(tokens, first + 1), tokens }
+  for name in parameters { compiler.declare_parameter(name) }
   compiler.statements()
   if compiler.next() != :end_of_file { fail compiler.unexpected("a statement") }
-  compiler.emit(:constant(:nothing))
-  compiler.emit(:give_back)
-  [compiler.body.function]
+  [compiler.finish_function(Body {})] + compiler.functions
+}
+
+// Numbers the functions in advance, so that one can be used above its definition.
+fn number_functions(tokens: [Token], first: Int) -> Map<Text, Int> {
+  var numbers = Map<Text, Int>()
+  for at in 1..tokens.size {
+    if tokens[at - 1].kind == :mark(:fn_word) and tokens[at].kind is :name(name) {
+      if numbers.has(name) {
+        message = "there is already a function called '{name}'"
+        fail SyntaxError { line: tokens[at].line, message }
+      }
+
+      numbers[name] = first + numbers.size
+    }
+  }
+
+  numbers
+}
+
+// Ends the function that's being compiled, and goes back to `outer`.
+fn Compiler.finish_function(edit self, take outer: Body) -> Function {
+  @emit(:constant(:nothing))
+  @emit(:give_back)
+  replace(edit @body, outer).function
 }
 
 fn Compiler.next(self) -> read Kind { @tokens[@at].kind }
@@ -51,6 +84,18 @@ fn Compiler.require_name(edit self) -> Text {
   :name(name) = copy @next() else fail @unexpected("a name")
   @at += 1
   name
+}
+
+// Compiles items with commas between them up to `close`, and returns how many there were.
+fn Compiler.comma_list(edit self, close: Mark, item: fn(edit Compiler) fails SyntaxError) -> Int {
+  var count = 0
+  while not @eat(close) {
+    item(edit self)
+    count += 1
+    if not @next_is(close) and not @eat(:comma) { fail @unexpected("',' or '{close.text}'") }
+  }
+
+  count
 }
 
 // The line of the last token that was consumed.
@@ -100,8 +145,16 @@ fn Compiler.declare(edit self, name: Str) {
   @body.slots.push(name)
 }
 
+fn Compiler.declare_parameter(edit self, name: Str) {
+  @declare(name)
+  @body.function.arity += 1
+}
+
 fn Compiler.variable_slot(self, name: Str) -> Int {
-  @body.slot_of.get(name) else fail @error("there is no variable called '{name}' here")
+  @body.slot_of.get(name) else {
+    hint = if @body.is_top_level { "" } else { " (a function sees only its own variables)" }
+    fail @error("nothing is called '{name}' here{hint}")
+  }
 }
 
 // Drops all but the first `count` slots.

@@ -7,7 +7,7 @@ import ./code { Function, Instruction, Op }
 import ./meter { Meter }
 import ./operators
 import ./stack { Slot, Stack, Stalled }
-import ./value { Value }
+import ./value { Value, mistake }
 
 // An operation costs one step, and one more for each this many cells that it goes through.
 const cells_per_step = 4
@@ -18,7 +18,8 @@ data Frame { function: Int, next: Int = 0, base: Int }
 pub type Computation {
   pub readonly stack: Stack,
   frame: Frame,
-  owed: Int? = none,  // none until the next operation has been priced
+  callers: List<Frame> = [],  // each is paid for by the slot of the function that it called
+  owed: Int? = none,          // none until the next operation has been priced
 }
 
 // Why `advance` returned.
@@ -28,6 +29,17 @@ pub type Stop = finished
 pub fn Computation.new(function: Int, arguments: [Value]) -> Computation {
   stack = Stack.of([Value.function(function)] + arguments)
   Computation { stack, frame: Frame { function, base: 1 } }
+}
+
+// Returns the number of the function, if the value is one that takes `count` arguments.
+pub fn callable(value: Value, count: Int, functions: [Function]) -> Int {
+  :function(function) = value else fail value.mismatch("a function")
+  arity = functions[function].arity
+  if count != arity {
+    fail mistake("the function takes {arity.with_noun("argument", "arguments")}, but got {count}")
+  }
+
+  function
 }
 
 fn Computation.instruction(self, functions: [Function]) -> read Instruction {
@@ -45,7 +57,7 @@ pub fn Computation.advance(edit self, functions: [Function], edit meter: Meter) 
     op = @instruction(functions).op
     if @owed is none { @set_price(@work(op)) }
     @pay(edit meter)
-    next = @execute(op, edit meter) else return :finished
+    next = @execute(op, functions, edit meter) else return :finished
     @go_to(next)
   }
 }
@@ -73,7 +85,7 @@ fn Computation.go_to(edit self, next: Int) {
 }
 
 // Returns the position of the operation to do next, or none if the computation has finished.
-fn Computation.execute(edit self, op: Op, edit meter: Meter) -> Int? {
+fn Computation.execute(edit self, op: Op, functions: [Function], edit meter: Meter) -> Int? {
   match op {
     :constant(value) => @stack.replace(edit meter, 0, Slot.borrowed(value))
     :load(slot) => {
@@ -104,9 +116,15 @@ fn Computation.execute(edit self, op: Op, edit meter: Meter) -> Int? {
       if position >= @stack.peek(0).as_number() { return exit }
       @begin_pass(edit meter, Slot.owned(:number(position)), position + 1)
     }
+    :call(count) => {
+      function = callable(@stack.peek(count), count, functions)
+      @callers.push(@frame)
+      @frame = Frame { function, base: @stack.slots.size - count }
+      return 0
+    }
     :give_back => {
       @put(edit meter, @stack.slots.size - @frame.base + 1, @stack.peek(0))
-      return none
+      @frame = try @callers.pop()
     }
   }
 

@@ -98,8 +98,8 @@ test "break and continue leave the variables of their loop behind" {
 
 test answer {
   "let a = 1\nlet a = 2"   => "line 2: there is already a variable called 'a'"
-  "a = 1"                  => "line 1: there is no variable called 'a' here"
-  "let a = a"              => "line 1: there is no variable called 'a' here"
+  "a = 1"                  => "line 1: nothing is called 'a' here"
+  "let a = a"              => "line 1: nothing is called 'a' here"
   "let if = 1"             => "line 1: expected a name, but found 'if'"
   "let a = 1 2"            => "line 1: expected the end of the line, but found '2'"
   "break"                  => "line 1: 'break' belongs inside a loop"
@@ -107,4 +107,41 @@ test answer {
   "if true \{"             => "line 1: expected '}', but found the end of the file"
   "\n\nif 1 \{}"           => "line 3: expected true or false, but got a number"
   "if true \{".repeat(999) => "line 1: this is nested more than 200 deep"
+}
+
+test "functions recurse, come in any order and are values" {
+  source = `
+    return twice(fib, 6)
+    fn twice(f, x) { return f(f(x)) }
+    fn fib(n) {
+      if n < 2 { return n }
+      let a = fib(n - 1)
+      return a + fib(n - 2)
+    }
+    `
+  expect answer(source) == "21"
+  expect answer(`fn f(a) { a = 5 }; let a = 1; f(a); return a`) == "1"
+  expect answer(`fn f() { for i in 0..9 { if i == 3 { return i } } }; return f() + f()`) == "6"
+  expect answer(`fn f() { return }; return f()`) == "nothing"
+}
+
+test "endless recursion runs out of storage" {
+  expect answer(`fn f() { f() }; f()`) == "out of memory"
+}
+
+test "mistakes with functions" {
+  (source, message) = each(
+    (`fn f(a) {}; f(1, 2)`, "the function takes 1 argument, but got 2"),
+    (`let f = 1; f()`, "expected a function, but got a number"),
+    (`fn f() {}; fn f() {}`, "there is already a function called 'f'"),
+    (`fn f(a b) {}`, "expected ',' or ')', but found 'b'"),
+    (`fn f() { fn g() {} }`, "a function can't be defined inside braces"),
+    (`let a = 1; a == 2`, "nothing is done with this value"),
+    (
+      `let a = 1; fn f() { a = 2 }`,
+      "nothing is called 'a' here (a function sees only its own variables)",
+    ),
+  )
+
+  expect answer(source) == "line 1: {message}"
 }

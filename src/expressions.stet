@@ -83,8 +83,17 @@ fn Compiler.product(edit self) {
 fn Compiler.signed(edit self) {
   var count = 0
   while @eat(:minus) { count += 1 }
-  @primary()
+  @postfix()
   for _ in 0..count { @emit(:negate) }
+}
+
+fn Compiler.postfix(edit self) {
+  @primary()
+  while @eat(:open_paren) { @emit(:call(@expression_list(:close_paren))) }
+}
+
+fn Compiler.expression_list(edit self, close: Mark) -> Int {
+  @comma_list(close, compiler => compiler.expression())
 }
 
 fn Compiler.primary(edit self) {
@@ -93,7 +102,7 @@ fn Compiler.primary(edit self) {
     return @require_mark(:close_paren)
   }
 
-  if @next() is :name(_) { return @emit(:load(@variable_slot(@require_name()))) }
+  if @next() is :name(_) { return @named_value() }
 
   constant: Value = match @next() {
     :number(number) => :number(number)
@@ -106,4 +115,14 @@ fn Compiler.primary(edit self) {
 
   @at += 1
   @emit(:constant(constant))
+}
+
+// A variable hides a function of the same name.
+fn Compiler.named_value(edit self) {
+  name = @require_name()
+  if not @body.slot_of.has(name) and @function_numbers.get(name) is some(number) {
+    return @emit(:constant(:function(number)))
+  }
+
+  @emit(:load(@variable_slot(name)))
 }

@@ -33,8 +33,35 @@ fn Compiler.statement(edit self) {
   if @eat(:break_word) { return @break_statement() }
   if @eat(:continue_word) { return @continue_statement() }
   if @eat(:return_word) { return @return_statement() }
+  if @eat(:fn_word) { return @function_definition() }
   if @next() is not :name(_) { fail @unexpected("a statement") }
-  @assignment()
+  if @is_assignment() { @assignment() } else { @call_statement() }
+}
+
+fn Compiler.is_assignment(self) -> Bool {
+  last =
+    @tokens[@at..].first_where(token => ends_statement(token.kind) or token.kind == :mark(:assign))
+  last?.kind == :mark(:assign)
+}
+
+fn Compiler.call_statement(edit self) {
+  @expression()
+  if @body.function.code[@here() - 1].op is not :call(_) {
+    fail @error("nothing is done with this value")
+  }
+
+  @emit(:drop(1))
+}
+
+fn Compiler.function_definition(edit self) {
+  if @nesting > 0 { fail @error("a function can't be defined inside braces") }
+  _ = @require_name()
+  top_level = replace(edit @body, Body { is_top_level: false })
+  @require_mark(:open_paren)
+  _ = @comma_list(:close_paren, compiler => compiler.declare_parameter(compiler.require_name()))
+  @block()
+  function = @finish_function(top_level)
+  @functions.push(function)
 }
 
 fn Compiler.let_statement(edit self) {
