@@ -1,5 +1,6 @@
 // Compiled programs. An operation takes its operands from the top of the stack, and is the unit
 // that steps are counted in.
+import ./lists { Change }
 import ./operators { Operator }
 import ./value { Value }
 
@@ -17,8 +18,22 @@ pub type Op =
   | jump(target: Int, dropped: Int)
   | jump_unless(target: Int)
   | next_number(exit: Int)  // given a position and an end, pushes the position and advances it
-  | call(arguments: Int)    // the function is below its arguments
-  | give_back               // returns from the function
+  | next_item(exit: Int)    // given a list or a text and a position, pushes the item there
+  | make_list(count: Int)
+  | index
+  | change(Change, slot: Int, indexes: Int)  // takes the indexes, and then an operand
+  | length
+  | to_text
+  | call(arguments: Int)  // the function is below its arguments
+  | give_back             // returns from the function
+
+// The functions that every program has.
+pub table Builtin | least_arguments: Int | takes_more: Bool {
+  len             | 1                    | false
+  text            | 1                    | false
+  push            | 2                    | false
+  pop             | 1                    | false
+}
 
 pub data Instruction { op: Op, line: Int }
 

@@ -2,8 +2,9 @@
 // isn't paid for in steps, so it has to take time in proportion to the source.
 part expressions, statements
 
-import ./code { Function, Instruction, Op }
+import ./code { Builtin, Function, Instruction, Op }
 import ./lexer { Kind, Mark, SyntaxError, Token }
+import ./lists { Change }
 import ./operators { Operator }
 import ./value { Value }
 
@@ -133,7 +134,7 @@ fn Compiler.land(edit self, position: Int) {
   here = @here()
   match edit @body.function.code[position].op {
     :short_circuit(_, target) | :jump(target, _) | :jump_unless(target) => target = here
-    :next_number(exit) => exit = here
+    :next_number(exit) | :next_item(exit) => exit = here
     else => panic("only a jump has a target")
   }
 }

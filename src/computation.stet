@@ -4,6 +4,7 @@
 // out, all at once. One that stalls has changed nothing but what it owes. That is why pauses never
 // alter a program's output or its count of steps.
 import ./code { Function, Instruction, Op }
+import ./lists { Change }
 import ./meter { Meter }
 import ./operators
 import ./stack { Slot, Stack, Stalled }
@@ -66,6 +67,9 @@ pub fn Computation.advance(edit self, functions: [Function], edit meter: Meter) 
 fn Computation.work(self, op: Op) -> Int {
   match op {
     :binary(operator) => operator.work(@stack.peek(1), @stack.peek(0))
+    :index => lists.scanning_work(@stack.peek(1))
+    :length => lists.scanning_work(@stack.peek(0))
+    :to_text => @stack.peek(0).cells()
     else => 0
   }
 }
@@ -84,7 +88,8 @@ fn Computation.go_to(edit self, next: Int) {
   @owed = none
 }
 
-// Returns the position of the operation to do next, or none if the computation has finished.
+// Returns the position of the operation to do next, or none if the computation has finished. Where
+// an operation makes two changes, only the first may need room.
 fn Computation.execute(edit self, op: Op, functions: [Function], edit meter: Meter) -> Int? {
   match op {
     :constant(value) => @stack.replace(edit meter, 0, Slot.borrowed(value))
@@ -114,8 +119,21 @@ fn Computation.execute(edit self, op: Op, functions: [Function], edit meter: Met
     :next_number(exit) => {
       position = @stack.peek(1).as_number()
       if position >= @stack.peek(0).as_number() { return exit }
-      @begin_pass(edit meter, Slot.owned(:number(position)), position + 1)
+      @put(edit meter, 0, :number(position))
+      @assign(edit meter, 0, @stack.slots.size - 3, :number(position + 1))
     }
+    :next_item(exit) => {
+      container = @stack.peek(1)
+      (item, after) = lists.next_item(container, @stack.peek(0).as_number()) else return exit
+      slot = if container is :list(_) { Slot.borrowed(item) } else { Slot.owned(item) }
+      @stack.replace(edit meter, 0, slot)
+      @assign(edit meter, 0, @stack.slots.size - 2, :number(after))
+    }
+    :make_list(count) => @put(edit meter, count, Value.of_list(@stack.top_values(count)))
+    :index => @index(edit meter)
+    :change(change, slot, indexes) => @change(edit meter, change, @frame.base + slot, indexes)
+    :length => @put(edit meter, 1, :number(lists.length(@stack.peek(0))))
+    :to_text => @put(edit meter, 1, Value.of_text(@stack.peek(0).display()))
     :call(count) => {
       function = callable(@stack.peek(count), count, functions)
       @callers.push(@frame)
@@ -141,9 +159,17 @@ fn Computation.assign(edit self, edit meter: Meter, count: Int, index: Int, valu
   @stack.update(edit meter, count, index, value.cells(), held => held = value)
 }
 
-// Pushes a `for` loop's variable, and advances the loop. Only the push can stall, so it comes
-// first.
-fn Computation.begin_pass(edit self, edit meter: Meter, take variable: Slot, next_position: Int) {
-  @stack.replace(edit meter, 0, variable)
-  @assign(edit meter, 0, @stack.slots.size - 3, :number(next_position))
+// An item of a borrowed list is paid for by whatever holds the list.
+fn Computation.index(edit self, edit meter: Meter) {
+  container = @stack.slots[@stack.slots.size - 2]
+  item = lists.item(container.value, @stack.peek(0))
+  is_held = container.value is :list(_) and container.is_borrowed()
+  @stack.replace(edit meter, 2, if is_held { Slot.borrowed(item) } else { Slot.owned(item) })
+}
+
+fn Computation.change(edit self, edit meter: Meter, change: Change, index: Int, indexes: Int) {
+  operands = @stack.top_values(indexes + 1)
+  plan = change.plan(@stack.slots[index].value, operands[..indexes], operands[indexes])
+  cells = @stack.slots[index].value.cells() + plan.growth
+  @stack.update(edit meter, operands.size, index, cells, whole => plan.apply(edit whole))
 }

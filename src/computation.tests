@@ -145,3 +145,39 @@ test "mistakes with functions" {
 
   expect answer(source) == "line 1: {message}"
 }
+
+test "lists and texts" {
+  (source, expected) = each(
+    (`return [1, [2, "a"],][1][1]`, `"a"`),
+    (`return [1] + [[2]] == [1, [2]]`, "true"),
+    (`return [len([]), len("né"), "né!"[1], text([1, "a"])]`, `[0, 2, "é", "[1, \"a\"]"]`),
+    (
+      `let a = [[1], 2]; let b = a; a[0][0] = 5; push(a[0], a); pop(b); return [a, b]`,
+      "[[[5, [[5], 2]], 2], [[1]]]",
+    ),
+    (`let a = [1, 2]; for x in a { push(a, x * 10) }; return a`, "[1, 2, 10, 20]"),
+    (`let a = []; for c in "né" { push(a, c) }; return a`, `["n", "é"]`),
+    (`fn f(a) { push(a, 1) }; let a = []; f(a); return a`, "[]"),
+    (`let text = 1; return text(text)`, `"1"`),
+    (`fn len(a) { return 7 }; return len([])`, "7"),
+    (`return [1][1]`, "line 1: there is no position 1 in a list of length 1"),
+    (`let a = [1]; a[-1] = 0`, "line 1: there is no position -1 in a list of length 1"),
+    (`let a = "x"; a[0] = "y"`, "line 1: expected a list, but got a text"),
+    (`let a = 1; push(a, 1)`, "line 1: expected a list, but got a number"),
+    (`let a = []; pop(a)`, "line 1: can't pop from an empty list"),
+    (`let a = [1]; return pop(a)`, "line 1: 'pop' gives no value, so it needs a line of its own"),
+    (`return len(1, 2)`, "line 1: 'len' takes 1 argument, but got 2"),
+    (`for x in 5 {}`, "line 1: expected a list, a text or a range such as 0..10, but got a number"),
+    ("let a = []; a" + "[0]".repeat(999) + " = 1", "line 1: this is nested more than 200 deep"),
+  )
+
+  expect answer(source) == expected
+}
+
+test "a copy of a list takes storage, but reading it or passing it doesn't" {
+  fill = `let a = []; for i in 0..1000 { push(a, i) }; `
+  expect run(fill + `fn f(b) { return b[0] + len(b) }; f(a)`).peak_cells < 1010
+  expect run(fill + `let b = a`).peak_cells > 2000
+  expect run(fill + `fn f(b) { b[0] = 1 }; f(a)`).peak_cells > 2000
+  expect answer(`let a = [1]; while true { a = [a, a] }`) == "out of memory"
+}

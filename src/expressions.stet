@@ -89,7 +89,22 @@ fn Compiler.signed(edit self) {
 
 fn Compiler.postfix(edit self) {
   @primary()
-  while @eat(:open_paren) { @emit(:call(@expression_list(:close_paren))) }
+  loop {
+    if @eat(:open_paren) {
+      @emit(:call(@expression_list(:close_paren)))
+    } else if @eat_subscript() {
+      @emit(:index)
+    } else {
+      return
+    }
+  }
+}
+
+fn Compiler.eat_subscript(edit self) -> Bool {
+  if not @eat(:open_bracket) { return false }
+  @expression()
+  @require_mark(:close_bracket)
+  true
 }
 
 fn Compiler.expression_list(edit self, close: Mark) -> Int {
@@ -102,6 +117,8 @@ fn Compiler.primary(edit self) {
     return @require_mark(:close_paren)
   }
 
+  if @eat(:open_bracket) { return @emit(:make_list(@expression_list(:close_bracket))) }
+  if @next_builtin() is some(builtin) { return @builtin_call(builtin) }
   if @next() is :name(_) { return @named_value() }
 
   constant: Value = match @next() {
@@ -125,4 +142,30 @@ fn Compiler.named_value(edit self) {
   }
 
   @emit(:load(@variable_slot(name)))
+}
+
+// Returns the builtin that's called next. A program's own function hides a builtin, but a variable
+// doesn't, since names such as `text` are too good to reserve.
+fn Compiler.next_builtin(self) -> Builtin? {
+  :name(name) = @next() else return none
+  if @tokens[@at + 1].kind != :mark(:open_paren) or @function_numbers.has(name) { return none }
+  Builtin.from_name(name)
+}
+
+fn Compiler.builtin_call(edit self, builtin: Builtin) {
+  @at += 2
+  count = @expression_list(:close_paren)
+  least = builtin.least_arguments
+  if count < least or (count > least and not builtin.takes_more) {
+    bound = if builtin.takes_more { "at least " } else { "" }
+    expected = least.with_noun("argument", "arguments")
+    fail @error("'{builtin.name}' takes {bound}{expected}, but got {count}")
+  }
+
+  match builtin {
+    :len => @emit(:length)
+    :text => @emit(:to_text)
+    // A borrowed slot relies on this: no variable can change in the middle of an expression.
+    :push | :pop => fail @error("'{builtin.name}' gives no value, so it needs a line of its own")
+  }
 }

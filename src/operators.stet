@@ -19,6 +19,7 @@ pub table Operator | symbol: Str {
 pub fn Operator.work(self, left: Value, right: Value) -> Int {
   match (self, left) {
     (:add, :text(_)) => left.cells() + right.cells()
+    (:add, :list(_)) => right.cells()
     else => min(left.cells(), right.cells())
   }
 }
@@ -30,6 +31,11 @@ pub fn Operator.apply(self, left: Value, right: Value) -> Value {
     (:equal, _, _) => :truth(left.equals(right))
     (:unequal, _, _) => :truth(not left.equals(right))
     (:add, :text(a), :text(b)) => Value.of_text(a.value + b.value)
+    (:add, :list(a), :list(b)) => {
+      var joined = copy a.value
+      for at in 0..b.size() { joined.push(b.at(at)) }
+      :list(Frozen.of(joined))
+    }
     (:less, :text(a), :text(b)) => :truth(a.value < b.value)
     (:at_most, :text(a), :text(b)) => :truth(a.value <= b.value)
     (:greater, :text(a), :text(b)) => :truth(a.value > b.value)

@@ -35,6 +35,8 @@ fn Compiler.statement(edit self) {
   if @eat(:return_word) { return @return_statement() }
   if @eat(:fn_word) { return @function_definition() }
   if @next() is not :name(_) { fail @unexpected("a statement") }
+  if @next_builtin() == :push { return @list_statement(:push) }
+  if @next_builtin() == :pop { return @list_statement(:pop) }
   if @is_assignment() { @assignment() } else { @call_statement() }
 }
 
@@ -73,10 +75,38 @@ fn Compiler.let_statement(edit self) {
 }
 
 fn Compiler.assignment(edit self) {
-  slot = @variable_slot(@require_name())
+  (slot, indexes) = @place()
   @require_mark(:assign)
   @expression()
-  @emit(:store(slot))
+  @emit(if indexes == 0 { :store(slot) } else { :change(:set, slot, indexes) })
+}
+
+fn Compiler.list_statement(edit self, change: Change) {
+  @at += 2
+  (slot, indexes) = @place()
+  if change == :push {
+    @require_mark(:comma)
+    @expression()
+  } else {
+    @emit(:constant(:nothing))
+  }
+
+  @require_mark(:close_paren)
+  @emit(:change(change, slot, indexes))
+}
+
+// Compiles the indexes of a place such as `grid[y][x]`, and returns its slot and their number.
+// They count as nesting, because the change recurses through them.
+fn Compiler.place(edit self) -> (Int, Int) {
+  slot = @variable_slot(@require_name())
+  var indexes = 0
+  while @eat_subscript() {
+    @descend()
+    indexes += 1
+  }
+
+  @nesting -= indexes
+  (slot, indexes)
 }
 
 fn Compiler.return_statement(edit self) {
@@ -122,17 +152,22 @@ fn Compiler.while_statement(edit self) {
   @loop_body(Loop { start, slots: @body.slots.size, exits: [exit] })
 }
 
-// The loop keeps its position and its end in two slots that have no names.
+// The loop keeps its position and what it goes through in two slots that have no names.
 fn Compiler.for_statement(edit self) {
   name = @require_name()
   @require_mark(:in_word)
   outside = @body.slots.size
   @expression()
-  @require_mark(:dots)
-  @expression()
-  @body.slots.extend([none, none])
+  is_range = @eat(:dots)
+  if is_range {
+    @expression()
+  } else {
+    @emit(:keep)  // The body may change the variable that the items came from.
+    @emit(:constant(:number(0)))
+  }
 
-  start = @emit_forward(:next_number(0))
+  @body.slots.extend([none, none])
+  start = @emit_forward(if is_range { :next_number(0) } else { :next_item(0) })
   enclosing = Loop { start, slots: @body.slots.size, exits: [start] }
   @declare(name)
   @loop_body(enclosing)
