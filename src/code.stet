@@ -24,15 +24,26 @@ pub type Op =
   | change(Change, slot: Int, indexes: Int)  // takes the indexes, and then an operand
   | length
   | to_text
+  | service(Service, arguments: Int)
   | call(arguments: Int)  // the function is below its arguments
   | give_back             // returns from the function
 
-// The functions that every program has.
-pub table Builtin | least_arguments: Int | takes_more: Bool {
-  len             | 1                    | false
-  text            | 1                    | false
-  push            | 2                    | false
-  pop             | 1                    | false
+// The builtins that only work on values.
+pub table Primitive | arguments: Int {
+  len               | 1
+  text              | 1
+  push              | 2
+  pop               | 1
+}
+
+// The builtins that the machine carries out.
+pub table Service | least_arguments: Int | takes_more: Bool {
+  print           | 0                    | true
+  start           | 1                    | true
+  run             | 3                    | false
+  discard         | 1                    | false
+  status          | 1                    | false
+  answer          | 1                    | false
 }
 
 pub data Instruction { op: Op, line: Int }

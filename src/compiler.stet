@@ -2,7 +2,7 @@
 // isn't paid for in steps, so it has to take time in proportion to the source.
 part expressions, statements
 
-import ./code { Builtin, Function, Instruction, Op }
+import ./code { Function, Instruction, Op, Primitive, Service }
 import ./lexer { Kind, Mark, SyntaxError, Token }
 import ./lists { Change }
 import ./operators { Operator }

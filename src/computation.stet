@@ -3,7 +3,7 @@
 // An operation is priced once, paid for in as many installments as it takes, and only then carried
 // out, all at once. One that stalls has changed nothing but what it owes. That is why pauses never
 // alter a program's output or its count of steps.
-import ./code { Function, Instruction, Op }
+import ./code { Function, Instruction, Op, Service }
 import ./lists { Change }
 import ./meter { Meter }
 import ./operators
@@ -23,8 +23,8 @@ pub type Computation {
   owed: Int? = none,          // none until the next operation has been priced
 }
 
-// Why `advance` returned.
-pub type Stop = finished
+// Why `advance` returned. The machine prices a service, has it paid for and completes it.
+pub type Stop = finished | needs(Service, arguments: Int)
 
 // The caller has to check the number of arguments, and charge for the stack.
 pub fn Computation.new(function: Int, arguments: [Value]) -> Computation {
@@ -56,7 +56,8 @@ pub fn Computation.line(self, functions: [Function]) -> Int { @instruction(funct
 pub fn Computation.advance(edit self, functions: [Function], edit meter: Meter) -> Stop {
   loop {
     op = @instruction(functions).op
-    if @owed is none { @set_price(@work(op)) }
+    if op is :service(service, count) { return :needs(service, count) }
+    if not @is_priced() { @set_price(@work(op)) }
     @pay(edit meter)
     next = @execute(op, functions, edit meter) else return :finished
     @go_to(next)
@@ -74,13 +75,32 @@ fn Computation.work(self, op: Op) -> Int {
   }
 }
 
-fn Computation.set_price(edit self, work: Int) { @owed = 1 + work / cells_per_step }
+pub fn Computation.is_priced(self) -> Bool { @owed is not none }
 
-fn Computation.pay(edit self, edit meter: Meter) {
+pub fn Computation.set_price(edit self, work: Int) { @owed = 1 + work / cells_per_step }
+
+pub fn Computation.pay(edit self, edit meter: Meter) {
   owed = @owed else panic("an operation is priced before it's paid for")
   rest = owed - meter.pay(owed)
   @owed = rest
   if rest > 0 { fail Stalled { wanted: 0 } }
+}
+
+// Replaces a service's arguments with its result, and moves on.
+pub fn Computation.complete(
+  edit self,
+  edit meter: Meter,
+  count: Int,
+  take result: Slot,
+  elsewhere: Int,
+) {
+  @stack.replace(edit meter, count, result, elsewhere)
+  @go_to(@frame.next + 1)
+}
+
+// Gives back memory that isn't charged for. Call this before another computation runs.
+pub fn Computation.trim(edit self) {
+  if @stack.trim() { @callers.shrink_to_fit() }
 }
 
 fn Computation.go_to(edit self, next: Int) {
@@ -134,6 +154,7 @@ fn Computation.execute(edit self, op: Op, functions: [Function], edit meter: Met
     :change(change, slot, indexes) => @change(edit meter, change, @frame.base + slot, indexes)
     :length => @put(edit meter, 1, :number(lists.length(@stack.peek(0))))
     :to_text => @put(edit meter, 1, Value.of_text(@stack.peek(0).display()))
+    :service(_, _) => panic("the machine carries out services")
     :call(count) => {
       function = callable(@stack.peek(count), count, functions)
       @callers.push(@frame)

@@ -144,28 +144,40 @@ fn Compiler.named_value(edit self) {
   @emit(:load(@variable_slot(name)))
 }
 
+type Builtin = primitive(Primitive) | service(Service)
+
 // Returns the builtin that's called next. A program's own function hides a builtin, but a variable
 // doesn't, since names such as `text` are too good to reserve.
 fn Compiler.next_builtin(self) -> Builtin? {
   :name(name) = @next() else return none
   if @tokens[@at + 1].kind != :mark(:open_paren) or @function_numbers.has(name) { return none }
-  Builtin.from_name(name)
+  if Primitive.from_name(name) is some(primitive) { return :primitive(primitive) }
+  :service(try Service.from_name(name))
 }
 
 fn Compiler.builtin_call(edit self, builtin: Builtin) {
   @at += 2
   count = @expression_list(:close_paren)
-  least = builtin.least_arguments
-  if count < least or (count > least and not builtin.takes_more) {
-    bound = if builtin.takes_more { "at least " } else { "" }
-    expected = least.with_noun("argument", "arguments")
-    fail @error("'{builtin.name}' takes {bound}{expected}, but got {count}")
-  }
-
   match builtin {
-    :len => @emit(:length)
-    :text => @emit(:to_text)
-    // A borrowed slot relies on this: no variable can change in the middle of an expression.
-    :push | :pop => fail @error("'{builtin.name}' gives no value, so it needs a line of its own")
+    :service(service) => {
+      @check_count(service.name, count, service.least_arguments, service.takes_more)
+      @emit(:service(service, count))
+    }
+    :primitive(primitive) => {
+      @check_count(primitive.name, count, primitive.arguments, false)
+      @emit(match primitive {
+        :len => :length
+        :text => :to_text
+        // A borrowed slot relies on this: no variable can change in the middle of an expression.
+        :push | :pop =>
+          fail @error("'{primitive.name}' gives no value, so it needs a line of its own")
+      })
+    }
   }
+}
+
+fn Compiler.check_count(self, name: Str, count: Int, least: Int, takes_more: Bool) {
+  if count == least or (count > least and takes_more) { return }
+  bound = if takes_more { "at least " } else { "" }
+  fail @error("'{name}' takes {bound}{least.with_noun("argument", "arguments")}, but got {count}")
 }

@@ -107,9 +107,11 @@ pub fn Stack.update(
   @cells += growth
 }
 
-// Gives back memory that the stack no longer uses, and so isn't charged for.
-pub fn Stack.trim(edit self) {
-  if @longest <= 4 * @slots.size + 16 { return }
+// Gives back memory that the stack no longer uses, and so isn't charged for. Returns whether there
+// was enough of it to be worth the work.
+pub fn Stack.trim(edit self) -> Bool {
+  if @longest <= 4 * @slots.size + 16 { return false }
   @slots.shrink_to_fit()
   @longest = @slots.size
+  true
 }

@@ -35,8 +35,8 @@ fn Compiler.statement(edit self) {
   if @eat(:return_word) { return @return_statement() }
   if @eat(:fn_word) { return @function_definition() }
   if @next() is not :name(_) { fail @unexpected("a statement") }
-  if @next_builtin() == :push { return @list_statement(:push) }
-  if @next_builtin() == :pop { return @list_statement(:pop) }
+  if @next_builtin() == :primitive(:push) { return @list_statement(:push) }
+  if @next_builtin() == :primitive(:pop) { return @list_statement(:pop) }
   if @is_assignment() { @assignment() } else { @call_statement() }
 }
 
@@ -48,7 +48,7 @@ fn Compiler.is_assignment(self) -> Bool {
 
 fn Compiler.call_statement(edit self) {
   @expression()
-  if @body.function.code[@here() - 1].op is not :call(_) {
+  if @body.function.code[@here() - 1].op is not :call(_) | :service(_, _) {
     fail @error("nothing is done with this value")
   }
 

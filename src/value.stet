@@ -3,6 +3,7 @@
 // A value never changes once something else holds it, and counts in full wherever it's kept, even
 // though copies really share their memory. So its size is known without looking inside it, and
 // bounds the work of comparing or printing it.
+import ./machine { TaskId }
 import ./sequence { Sequence }
 
 pub type Value =
@@ -12,6 +13,7 @@ pub type Value =
   | text(Frozen<Text>)
   | list(Frozen<Items>)
   | function(Int)  // its position among the functions of all the lesson's programs
+  | task(TaskId)
 
 const bytes_per_cell = 8
 const header_cells = 2  // what an empty text or list takes
@@ -35,7 +37,7 @@ pub fn Value.cells(self) -> Int {
   match self {
     :text(text) => header_cells + cells_for_bytes(text.size)
     :list(items) => items.cells
-    :nothing | :truth(_) | :number(_) | :function(_) => 1
+    :nothing | :truth(_) | :number(_) | :function(_) | :task(_) => 1
   }
 }
 
@@ -48,6 +50,7 @@ pub fn Value.kind(self) -> Str {
     :text(_) => "a text"
     :list(_) => "a list"
     :function(_) => "a function"
+    :task(_) => "a task"
   }
 }
 
@@ -152,6 +155,7 @@ pub fn Value.written(self) -> Text {
       :text(text) => out.add(quoted(text.value))
       :list(_) => out.add("[")
       :function(_) => out.add("<function>")
+      :task(_) => out.add("<task>")  // An id would give away what other programs have started.
     }
   }
 

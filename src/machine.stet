@@ -1,0 +1,173 @@
+// Runs a tree of tasks. A task is a computation together with its account, and its owner is the
+// task that started it. Only the last task in the chain takes steps: each of the others is in the
+// middle of a `run` of the next.
+part services
+
+import idmap { IdMap }
+import ./code { Function, Service }
+import ./computation { Computation, callable }
+import ./meter { Allowance, Meter, Resource }
+import ./stack { Slot, Stalled }
+import ./value { Mistake, Value, cells_for_bytes, mistake }
+
+// What a task takes apart from its values, so that idle children aren't free.
+const task_cells = 32
+
+pub type TaskId = idmap.Id<Task>
+
+// What a task and all of its descendants have used.
+pub data Account { steps: Int = 0, cells: Int, peak_cells: Int }
+
+pub data Problem { line: Int, message: Text }
+
+type Life = unfinished(Computation) | done(Value) | failed(Problem)
+
+pub type Task {
+  life: Life,
+  account: Account,  // This is out of date while the task is in the chain.
+  children: Set<TaskId> = Set(),
+  most_children: Int = 0,    // since the set was last rebuilt
+  lacks: Resource = :steps,  // why it last paused
+  wanted: Int = 0,           // the cells that its next operation found no room for
+  interrupted: Interrupted? = none,
+}
+
+// A `run` that was under way when its caller was paused. It goes on when the caller does, with
+// `rest` of its allowance. `depth` is the number of tasks that will then rejoin the chain below.
+data Interrupted { child: TaskId, rest: Allowance, depth: Int }
+
+pub type Machine {
+  functions: List<Function>,
+  tasks: IdMap<Task> = IdMap.new(),
+  chain: List<TaskId> = [],  // one for each of the meter's levels
+  meter: Meter = Meter.new(),
+  output: Text = "",
+}
+
+fn Life.cells(self) -> Int {
+  task_cells + match self {
+    :unfinished(computation) => computation.stack.cells
+    :done(answer) => answer.cells()
+    :failed(_) => 0
+  }
+}
+
+fn Task.new(take life: Life) -> Task {
+  cells = life.cells()
+  Task { life, account: Account { cells, peak_cells: cells } }
+}
+
+fn Task.computation(self) -> edit Computation {
+  :unfinished(computation) = edit @life else panic("only an unfinished task joins the chain")
+  computation
+}
+
+fn Machine.running_id(self) -> TaskId { @chain[@chain.size - 1] }
+
+fn Machine.running(self) -> edit Task { @tasks.at(@running_id()) }
+
+// Runs a task that has no owner, until it ends or the allowance runs out.
+fn Machine.run(edit self, root: TaskId, allowance: Allowance) {
+  _ = @wake(root, allowance)
+  while not @chain.is_empty() {
+    @work() catch failure {
+      match failure {
+        Stalled(stalled) => @pause(stalled.wanted)
+        Mistake(mistake) => {
+          line = @running().computation().line(@functions)
+          @finish(:failed(Problem { line, message: mistake.message }))
+        }
+      }
+    }
+  }
+}
+
+// Runs the last task in the chain until it finishes or has been given one service.
+fn Machine.work(edit self) {
+  edit task = @tasks.at(@running_id())
+
+  // A stalled operation isn't tried again until it will fit, since only one try was paid for.
+  if not @meter.has_room(task.wanted) { fail Stalled { wanted: task.wanted } }
+  task.wanted = 0
+
+  match task.computation().advance(@functions, edit @meter) {
+    :finished => @finish(:done(task.computation().stack.peek(0)))
+    :needs(service, count) => @serve(service, count)
+  }
+}
+
+// Adds a task to the chain, with the descendants that it was running when it paused. Returns false
+// if it can't run: it has ended, or already holds more than it's allowed.
+fn Machine.wake(edit self, id: TaskId, allowance: Allowance) -> Bool {
+  edit task = @tasks.at(id)
+  if task.life is not :unfinished(_) { return false }
+  if task.account.cells > allowance.cells {
+    task.lacks = :memory
+    return false
+  }
+
+  @enter(id, allowance)
+  while @running().interrupted.take() is some(run) { @enter(run.child, run.rest) }
+  true
+}
+
+fn Machine.enter(edit self, id: TaskId, allowance: Allowance) {
+  @meter.enter(allowance, @tasks.at(id).account.cells)
+  @chain.push(id)
+}
+
+// Takes the last task off the chain and settles its account. Returns the rest of its allowance.
+fn Machine.leave(edit self) -> Allowance {
+  usage = @meter.leave()
+  edit account = @running().account
+  account.steps += usage.steps
+  account.cells = usage.cells
+  account.peak_cells = max(account.peak_cells, usage.peak_cells)
+  @chain.pop()
+  usage.rest
+}
+
+// Pauses the outermost task that has run out, along with everything that it's running.
+fn Machine.pause(edit self, wanted: Int) {
+  shortage = @meter.shortage(wanted) else panic("a task only stalls when an allowance runs out")
+  @running().wanted = wanted
+  @running().computation().trim()
+
+  for depth in 1..@chain.size - shortage.level {
+    child = @running_id()
+    rest = @leave()
+    @running().interrupted = Interrupted { child, rest, depth }
+  }
+
+  @running().lacks = shortage.resource
+  @return_to_owner()
+}
+
+// Ends the running task, and frees its stack and its descendants.
+fn Machine.finish(edit self, take life: Life) {
+  edit task = @running()
+  var freed = task.life.cells() - life.cells()
+  task.life = life
+  for child in replace(edit task.children, Set()) { freed += @remove_tree(child) }
+  if not @meter.hold(-freed) { panic("giving storage back needs no room") }
+  @return_to_owner()
+}
+
+fn Machine.return_to_owner(edit self) {
+  child = @running_id()
+  _ = @leave()
+  if not @chain.is_empty() { @complete_run(child) }
+}
+
+// Removes a task and its descendants, and returns the cells that this frees. What they printed
+// stays, and so does the charge for it.
+fn Machine.remove_tree(edit self, root: TaskId) -> Int {
+  var pending: List<TaskId> = [root], freed = 0
+  while pending.pop() is some(id) {
+    task = @tasks.remove(id) else panic("a task is removed along with its owner's link to it")
+    freed += task.life.cells()
+    for child in task.children { pending.push(child) }
+  }
+
+  freed
+}

@@ -1,0 +1,93 @@
+import ./compiler
+
+const plenty = Allowance { steps: 1_000_000, cells: 100_000 }
+
+fn load(source: Str) -> (Machine, TaskId) {
+  functions = compiler.compile(source) catch e { panic("line {e.line}: {e.message}") }
+  var machine = Machine { functions }
+  root = machine.tasks.add(Task.new(:unfinished(Computation.new(0, []))))
+  (machine, root)
+}
+
+// Returns what the program printed, followed by its problem or what it ran out of.
+fn transcript(source: Str, allowance: Allowance = plenty) -> Text {
+  var (machine, root) = load(source)
+  machine.run(root, allowance)
+  task = machine.tasks.at(root)
+  machine.output + match task.life {
+    :unfinished(_) => "needs {task.lacks.name}"
+    :done(_) => ""
+    :failed(problem) => problem.message
+  }
+}
+
+test "an owner gets an answer or a paused task, which it can resume" {
+  source = `
+    fn total(n) { let sum = 0; for i in 0..n { sum = sum + i }; return sum }
+    let task = start(total, 100)
+    print(status(task), run(task, 50, 100))
+    print(run(task, 5000, 100), answer(task), run(task, 5, 0))
+    `
+  expect transcript(source) == "needs steps needs steps\ndone 4950 done\n"
+}
+
+test "a task that needs memory goes on when it's given more" {
+  source = `
+    fn fill() { let a = []; for i in 0..100 { push(a, i) }; return len(a) }
+    let task = start(fill)
+    print(run(task, 5000, 80), run(task, 5000, 80), run(task, 5000, 0))
+    print(run(task, 5000, 200), answer(task))
+    `
+  expect transcript(source) == "needs memory needs memory needs memory\ndone 100\n"
+}
+
+test "a child's mistake ends only the child" {
+  source = `fn bad() { print("a"); return 1 / 0 }; print(run(start(bad), 99, 99))`
+  expect transcript(source) == "a\nfailed\n"
+}
+
+test "a child can't be given more than its owner has" {
+  expect transcript(`fn f() { while true {} }; run(start(f), 9223372036854775807, 99); print(1)`)
+    == "needs steps"
+  expect transcript(`fn f() { f() }; run(start(f), 999999, 9223372036854775807); print(1)`)
+    == "needs memory"
+  expect transcript(`fn f() { run(start(f), 999999, 999999) }; f()`) == "needs memory"
+}
+
+test "a child that asks for more than its owner has doesn't stop the owner" {
+  source = `
+    fn greedy() { let a = [0]; for i in 0..4 { a = [a, a] }; return [{many}] }
+    print(run(start(greedy), 999, 300))
+    `.replace("\{many}", "a, ".repeat(100))
+  expect transcript(source, Allowance { steps: 9999, cells: 500 }) == "needs memory\n"
+}
+
+test "discarding or finishing a task frees its descendants, but not what they printed" {
+  source = `
+    fn leaf(word) { if word != "" { print(word) } }
+    fn branch(word, stays) { run(start(leaf, word), 99, 99); while stays {} }
+    for i in 0..500 {
+      let task = start(branch, WORD, i % 2 == 0)
+      run(task, 99, 999)
+      discard(task)
+    }
+    `
+  small = Allowance { steps: 999_999, cells: 200 }
+  expect transcript(source.replace("WORD", `""`), small) == ""
+  expect transcript(source.replace("WORD", `"a"`), small).ends_with("a\nneeds memory")
+}
+
+test "mistakes with tasks" {
+  not_mine = "that task was discarded, or belongs to another program"
+  (source, expected) = each(
+    (`run(1, 1, 1)`, "expected a task, but got a number"),
+    (`run(t, -1, 1)`, "an allowance can't be negative"),
+    (`run(t, 1, -1)`, "an allowance can't be negative"),
+    (`start(f, 1)`, "the function takes 0 arguments, but got 1"),
+    (`answer(t)`, "the task has no answer, as it isn't done"),
+    (`discard(t); start(f); status(t)`, not_mine),
+    (`fn g(other) { discard(other) }; print(run(start(g, t), 99, 99), t)`, "failed <task>\n"),
+  )
+
+  expect transcript(`fn f() {}; let t = start(f); ` + source) == expected
+}

@@ -1,0 +1,120 @@
+// The builtins that reach beyond the caller's own stack.
+//
+// None of them may tell a task anything that depends on its ancestors or their other children, such
+// as the steps that it has left. It could then print something else when it's run in slices.
+part of machine
+
+// Pays for the running task's next operation, which takes `count` arguments, and carries it out.
+fn Machine.serve(edit self, service: Service, count: Int) {
+  if not @running().computation().is_priced() {
+    work = @work_for(service, @running().computation().stack.top_values(count))
+    @running().computation().set_price(work)
+  }
+
+  @tasks.at(@running_id()).computation().pay(edit @meter)
+  arguments = @running().computation().stack.top_values(count)
+  match service {
+    :print => @print(arguments)
+    :start => @start(arguments)
+    :run => @begin_run(arguments)
+    :discard => @discard(@child(arguments[0]))
+    :status => @reply(1, Slot.owned(@tasks.at(@child(arguments[0])).status()))
+    :answer => @reply(1, Slot.owned(@tasks.at(@child(arguments[0])).answer()))
+  }
+}
+
+// Returns the work that a service takes, in cells. Whoever wakes a deep chain pays for that, or
+// else nesting children would buy a program time that isn't counted.
+fn Machine.work_for(self, service: Service, arguments: [Value]) -> Int {
+  match service {
+    :print => arguments.sum(argument => argument.cells())
+    :start => task_cells
+    :run => if @find_child(arguments[0]) is some(id) {
+      @tasks.at(id).interrupted?.depth else 0
+    } else {
+      0
+    }
+    :discard | :status | :answer => 0
+  }
+}
+
+// Completes the running task's operation, replacing its arguments with the result.
+fn Machine.reply(edit self, count: Int, take result: Slot, elsewhere: Int = 0) {
+  @tasks.at(@running_id()).computation().complete(edit @meter, count, result, elsewhere)
+}
+
+// The same, for an operation that takes no more storage than before.
+fn Machine.reply_in_place(edit self, count: Int, take result: Slot, freed: Int = 0) {
+  @reply(count, result, -freed) catch _ { panic("a one-cell result fits in place of an argument") }
+}
+
+fn Machine.find_child(self, value: Value) -> TaskId? {
+  if value is :task(id) and @running().children.has(id) { id } else { none }
+}
+
+fn Machine.child(self, value: Value) -> TaskId {
+  if value is not :task(_) { fail value.mismatch("a task") }
+  @find_child(value) else fail mistake("that task was discarded, or belongs to another program")
+}
+
+fn Machine.print(edit self, arguments: [Value]) {
+  line = arguments.map(argument => argument.display()).join(" ") + "\n"
+  @reply(arguments.size, Slot.owned(:nothing), cells_for_bytes(line.size))
+  @output.add(line)
+}
+
+fn Machine.start(edit self, arguments: [Value]) {
+  function = callable(arguments[0], arguments.size - 1, @functions)
+  task = Task.new(:unfinished(Computation.new(function, arguments[1..])))
+  cells = task.account.cells
+  id = @tasks.add(task)
+  @reply(arguments.size, Slot.owned(:task(id)), cells) catch stalled {
+    _ = @tasks.remove(id)
+    fail stalled
+  }
+
+  edit owner = @running()
+  owner.children.add(id)
+  owner.most_children = max(owner.most_children, owner.children.size)
+}
+
+// The arguments stay on the caller's stack until the child gives control back.
+fn Machine.begin_run(edit self, arguments: [Value]) {
+  child = @child(arguments[0])
+  steps = arguments[1].as_number()
+  cells = arguments[2].as_number()
+  if steps < 0 or cells < 0 { fail mistake("an allowance can't be negative") }
+
+  @running().computation().trim()
+  if not @wake(child, Allowance { steps, cells }) { @complete_run(child) }
+}
+
+fn Machine.complete_run(edit self, child: TaskId) {
+  @reply_in_place(Service.run.least_arguments, Slot.borrowed(@tasks.at(child).status()))
+}
+
+fn Machine.discard(edit self, child: TaskId) {
+  edit owner = @running()
+  _ = owner.children.swap_remove(child)
+  if owner.children.size < owner.most_children / 4 {
+    // The set's spare capacity isn't charged to anyone, so it mustn't be kept.
+    owner.children = Set.of(owner.children.keys())
+    owner.most_children = owner.children.size
+  }
+
+  freed = @remove_tree(child)
+  @reply_in_place(1, Slot.owned(:nothing), freed)
+}
+
+fn Task.status(self) -> Value {
+  Value.of_text(match @life {
+    :unfinished(_) => "needs {@lacks.name}"
+    :done(_) => "done"
+    :failed(_) => "failed"
+  })
+}
+
+fn Task.answer(self) -> Value {
+  :done(answer) = @life else fail mistake("the task has no answer, as it isn't done")
+  answer
+}
