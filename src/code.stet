@@ -44,8 +44,18 @@ pub table Service | least_arguments: Int | takes_more: Bool {
   discard         | 1                    | false
   status          | 1                    | false
   answer          | 1                    | false
+  problem         | 1                    | false
+  steps           | 1                    | false
+  memory          | 1                    | false
+  line            | 1                    | false
+  variables       | 1                    | false
+  my_steps        | 0                    | false
 }
 
-pub data Instruction { op: Op, line: Int }
+// `scope` is the newest variable that's in scope, as a position in the function's `variables`.
+pub data Instruction { op: Op, line: Int, scope: Int? }
 
-pub data Function { arity: Int = 0, code: List<Instruction> = [] }
+// `outer` is the variable that was the newest in scope before this one.
+pub data Variable { name: Frozen<Text>, slot: Int, outer: Int? }
+
+pub data Function { arity: Int = 0, code: List<Instruction> = [], variables: List<Variable> = [] }

@@ -2,7 +2,7 @@
 // isn't paid for in steps, so it has to take time in proportion to the source.
 part expressions, statements
 
-import ./code { Function, Instruction, Op, Primitive, Service }
+import ./code { Function, Instruction, Op, Primitive, Service, Variable }
 import ./lexer { Kind, Mark, SyntaxError, Token }
 import ./lists { Change }
 import ./operators { Operator }
@@ -25,6 +25,7 @@ type Body {
   function: Function = Function {},
   slots: List<Text?> = [],  // the name of each slot that's in scope
   slot_of: Map<Text, Int> = Map(),
+  scope: Int? = none,
   loops: List<Loop> = [],
   is_top_level: Bool = true,
 }
@@ -120,7 +121,7 @@ fn Compiler.ascend(edit self) { @nesting -= 1 }
 fn Compiler.here(self) -> Int { @body.function.code.size }
 
 fn Compiler.emit(edit self, take op: Op) {
-  @body.function.code.push(Instruction { op, line: @line() })
+  @body.function.code.push(Instruction { op, line: @line(), scope: @body.scope })
 }
 
 // Emits a jump whose target isn't known yet, and returns its position for `land`.
@@ -143,6 +144,9 @@ fn Compiler.land(edit self, position: Int) {
 fn Compiler.declare(edit self, name: Str) {
   if @body.slot_of.has(name) { fail @error("there is already a variable called '{name}'") }
   @body.slot_of[name] = @body.slots.size
+  variable = Variable { name: Frozen.of("{name}"), slot: @body.slots.size, outer: @body.scope }
+  @body.scope = @body.function.variables.size
+  @body.function.variables.push(variable)
   @body.slots.push(name)
 }
 
@@ -166,6 +170,9 @@ fn Compiler.close_scope(edit self, count: Int) {
 
 fn Compiler.forget_slots(edit self, count: Int) {
   for slot in @body.slots.split_off(count) {
-    if slot is some(name) { _ = @body.slot_of.swap_remove(name) }
+    name = slot else continue
+    _ = @body.slot_of.swap_remove(name)
+    newest = @body.scope else panic("every named slot is in scope")
+    @body.scope = @body.function.variables[newest].outer
   }
 }

@@ -51,6 +51,25 @@ fn Computation.instruction(self, functions: [Function]) -> read Instruction {
 
 pub fn Computation.line(self, functions: [Function]) -> Int { @instruction(functions).line }
 
+// Returns a name and a value for each variable in scope in the innermost call, oldest first.
+pub fn Computation.variables(self, functions: [Function]) -> List<Value> {
+  var pairs = List<Value>(), scope = @instruction(functions).scope
+  while scope is some(at) {
+    variable = functions[@frame.function].variables[at]
+    pairs.push(Value.of_list([
+      :text(variable.name),
+      @stack.slots[@frame.base + variable.slot].value,
+    ]))
+    scope = variable.outer
+  }
+
+  pairs.reverse()
+  pairs
+}
+
+// There are never more variables than this.
+pub fn Computation.slots_in_call(self) -> Int { @stack.slots.size - @frame.base }
+
 // Runs until there's a reason to stop. Fails with Stalled or a Mistake, at the operation concerned.
 // A finished computation has just its answer on the stack.
 pub fn Computation.advance(edit self, functions: [Function], edit meter: Meter) -> Stop {

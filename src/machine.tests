@@ -91,3 +91,61 @@ test "mistakes with tasks" {
 
   expect transcript(`fn f() {}; let t = start(f); ` + source) == expected
 }
+
+test "an owner can look inside a paused task" {
+  source = `
+    fn count(word) {
+      if true { let gone = 0 }
+      for i in 0..9 {
+        while i == 3 {}
+      }
+    }
+    let task = start(count, "hi")
+    run(task, 100, 99)
+    print(steps(task), memory(task), line(task), variables(task), problem(task))
+    `
+  expect transcript(source) == `100 39 4 [["word", "hi"], ["i", 3]] nothing` + "\n"
+}
+
+test "an owner can see where and why a task failed" {
+  source = `
+    fn bad() {
+      return [][0]
+    }
+    let task = start(bad)
+    run(task, 100, 99)
+    print(steps(task), memory(task), line(task), variables(task), problem(task))
+    `
+  expect transcript(source) == "3 32 2 [] there is no position 0 in a list of length 0\n"
+}
+
+test "a task that needs exactly its allowance finishes" {
+  source = `fn f() { return 1 + 2 }; let t = start(f); print(run(t, STEPS, 99), steps(t))`
+  expect transcript(source.replace("STEPS", "4")) == "done 4\n"
+  expect transcript(source.replace("STEPS", "3")) == "needs steps 3\n"
+  expect transcript(source.replace("STEPS", "0")) == "needs steps 0\n"
+}
+
+test "a child's steps count as its owner's" {
+  source = `
+    fn spin() { while true {} }
+    fn cost(allowed) { let before = my_steps(); run(start(spin), allowed, 99); return my_steps() - before }
+    print(cost(500) - cost(0))
+    `
+  expect transcript(source) == "500\n"
+}
+
+// `middle` takes 15 steps before its child takes any, and then gives the child 100.
+test "when allowances run out together, the outer owner gets control first" {
+  source = `
+    fn spin() { while true {} }
+    fn middle() { let child = start(spin); return [run(child, 100, 99), steps(child)] }
+    let task = start(middle)
+    print(run(task, 115, 999), memory(task))
+    print(run(task, 999, 999), answer(task))
+    `
+
+  // The task still holds the three arguments of its `run`, so that hasn't returned. It has 37
+  // cells, and its child has 34 in the middle of a test of its loop.
+  expect transcript(source) == "needs steps 71\ndone [\"needs steps\", 100]\n"
+}

@@ -4,6 +4,8 @@
 // as the steps that it has left. It could then print something else when it's run in slices.
 part of machine
 
+const work_per_variable = 16
+
 // Pays for the running task's next operation, which takes `count` arguments, and carries it out.
 fn Machine.serve(edit self, service: Service, count: Int) {
   if not @running().computation().is_priced() {
@@ -18,23 +20,40 @@ fn Machine.serve(edit self, service: Service, count: Int) {
     :start => @start(arguments)
     :run => @begin_run(arguments)
     :discard => @discard(@child(arguments[0]))
-    :status => @reply(1, Slot.owned(@tasks.at(@child(arguments[0])).status()))
-    :answer => @reply(1, Slot.owned(@tasks.at(@child(arguments[0])).answer()))
+    :my_steps => @reply(0, Slot.owned(:number(@running().account.steps + @meter.usage().steps)))
+    :status => @tell(@subject(arguments).status())
+    :answer => @tell(@subject(arguments).answer())
+    :problem => @tell(@subject(arguments).problem())
+    :steps => @tell(:number(@subject(arguments).account.steps))
+    :memory => @tell(:number(@subject(arguments).account.cells))
+    :line => @tell(@subject(arguments).line(@functions))
+    :variables => @tell(@subject(arguments).variables(@functions))
   }
 }
 
-// Returns the work that a service takes, in cells. Whoever wakes a deep chain pays for that, or
-// else nesting children would buy a program time that isn't counted.
 fn Machine.work_for(self, service: Service, arguments: [Value]) -> Int {
   match service {
     :print => arguments.sum(argument => argument.cells())
     :start => task_cells
-    :run => if @find_child(arguments[0]) is some(id) {
-      @tasks.at(id).interrupted?.depth else 0
-    } else {
-      0
-    }
-    :discard | :status | :answer => 0
+    :run => @work_on_child(arguments[0], task => task.waking_work())
+    :variables => @work_on_child(arguments[0], task => task.listing_work())
+    :discard | :my_steps | :status | :answer | :problem | :steps | :memory | :line => 0
+  }
+}
+
+// If the value isn't a child, the service will fail before it does any work.
+fn Machine.work_on_child(self, value: Value, work: fn(Task) -> Int) -> Int {
+  if @find_child(value) is some(id) { work(@tasks.at(id)) } else { 0 }
+}
+
+// Whoever wakes a deep chain pays for that, or nesting would buy time that isn't counted.
+fn Task.waking_work(self) -> Int { @interrupted?.depth else 0 }
+
+fn Task.listing_work(self) -> Int {
+  if @life is :unfinished(computation) {
+    computation.slots_in_call() * work_per_variable
+  } else {
+    0
   }
 }
 
@@ -56,6 +75,15 @@ fn Machine.child(self, value: Value) -> TaskId {
   if value is not :task(_) { fail value.mismatch("a task") }
   @find_child(value) else fail mistake("that task was discarded, or belongs to another program")
 }
+
+// The child that an inspecting service was asked about.
+fn Machine.subject(self, arguments: [Value]) -> read Task {
+  from self
+
+  @tasks.at(@child(arguments[0]))
+}
+
+fn Machine.tell(edit self, take finding: Value) { @reply(1, Slot.owned(finding)) }
 
 fn Machine.print(edit self, arguments: [Value]) {
   line = arguments.map(argument => argument.display()).join(" ") + "\n"
@@ -117,4 +145,21 @@ fn Task.status(self) -> Value {
 fn Task.answer(self) -> Value {
   :done(answer) = @life else fail mistake("the task has no answer, as it isn't done")
   answer
+}
+
+fn Task.problem(self) -> Value {
+  if @life is :failed(problem) { Value.of_text(problem.message) } else { :nothing }
+}
+
+fn Task.line(self, functions: [Function]) -> Value {
+  match @life {
+    :unfinished(computation) => :number(computation.line(functions))
+    :done(_) => :nothing
+    :failed(problem) => :number(problem.line)
+  }
+}
+
+fn Task.variables(self, functions: [Function]) -> Value {
+  :unfinished(computation) = @life else return Value.of_list([])
+  Value.of_list(computation.variables(functions))
 }
