@@ -49,6 +49,8 @@ pub table Service | least_arguments: Int | takes_more: Bool {
   memory          | 1                    | false
   line            | 1                    | false
   variables       | 1                    | false
+  name            | 1                    | false
+  output          | 1                    | false
   my_steps        | 0                    | false
 }
 

@@ -1,10 +1,11 @@
 // Runs a tree of tasks. A task is a computation together with its account, and its owner is the
 // task that started it. Only the last task in the chain takes steps: each of the others is in the
 // middle of a `run` of the next.
-part services
+part services, lesson
 
 import idmap { IdMap }
 import ./code { Function, Service }
+import ./compiler
 import ./computation { Computation, callable }
 import ./meter { Allowance, Meter, Resource }
 import ./stack { Slot, Stalled }
@@ -18,12 +19,13 @@ pub type TaskId = idmap.Id<Task>
 // What a task and all of its descendants have used.
 pub data Account { steps: Int = 0, cells: Int, peak_cells: Int }
 
-pub data Problem { line: Int, message: Text }
+pub data Problem { line: Int?, message: Text }
 
 type Life = unfinished(Computation) | done(Value) | failed(Problem)
 
 pub type Task {
   life: Life,
+  seat: Int,         // whose program it belongs to
   account: Account,  // This is out of date while the task is in the chain.
   children: Set<TaskId> = Set(),
   most_children: Int = 0,    // since the set was last rebuilt
@@ -36,12 +38,12 @@ pub type Task {
 // `rest` of its allowance. `depth` is the number of tasks that will then rejoin the chain below.
 data Interrupted { child: TaskId, rest: Allowance, depth: Int }
 
-pub type Machine {
+type Machine {
   functions: List<Function>,
   tasks: IdMap<Task> = IdMap.new(),
   chain: List<TaskId> = [],  // one for each of the meter's levels
   meter: Meter = Meter.new(),
-  output: Text = "",
+  seats: List<Seat> = [],
 }
 
 fn Life.cells(self) -> Int {
@@ -52,9 +54,9 @@ fn Life.cells(self) -> Int {
   }
 }
 
-fn Task.new(take life: Life) -> Task {
+fn Task.new(take life: Life, seat: Int) -> Task {
   cells = life.cells()
-  Task { life, account: Account { cells, peak_cells: cells } }
+  Task { life, seat, account: Account { cells, peak_cells: cells } }
 }
 
 fn Task.computation(self) -> edit Computation {
@@ -66,9 +68,9 @@ fn Machine.running_id(self) -> TaskId { @chain[@chain.size - 1] }
 
 fn Machine.running(self) -> edit Task { @tasks.at(@running_id()) }
 
-// Runs a task that has no owner, until it ends or the allowance runs out.
-fn Machine.run(edit self, root: TaskId, allowance: Allowance) {
-  _ = @wake(root, allowance)
+// Runs the teacher's task, until it ends or the allowance runs out.
+fn Machine.run(edit self, allowance: Allowance) {
+  _ = @wake(@teacher(), allowance)
   while not @chain.is_empty() {
     @work() catch failure {
       match failure {
@@ -165,6 +167,7 @@ fn Machine.remove_tree(edit self, root: TaskId) -> Int {
   var pending: List<TaskId> = [root], freed = 0
   while pending.pop() is some(id) {
     task = @tasks.remove(id) else panic("a task is removed along with its owner's link to it")
+    @record(id, task)
     freed += task.life.cells()
     for child in task.children { pending.push(child) }
   }

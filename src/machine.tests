@@ -1,24 +1,21 @@
-import ./compiler
-
 const plenty = Allowance { steps: 1_000_000, cells: 100_000 }
 
-fn load(source: Str) -> (Machine, TaskId) {
-  functions = compiler.compile(source) catch e { panic("line {e.line}: {e.message}") }
-  var machine = Machine { functions }
-  root = machine.tasks.add(Task.new(:unfinished(Computation.new(0, []))))
-  (machine, root)
+fn lesson(policy: Str, sources: [Str], allowance: Allowance = plenty) -> Lesson {
+  pupils = List.filled_by(sources.size, at => Pupil { name: "p{at}", source: :text(sources[at]) })
+  run_lesson(policy, pupils, allowance) catch e { panic("line {e.line}: {e.message}") }
 }
 
 // Returns what the program printed, followed by its problem or what it ran out of.
-fn transcript(source: Str, allowance: Allowance = plenty) -> Text {
-  var (machine, root) = load(source)
-  machine.run(root, allowance)
-  task = machine.tasks.at(root)
-  machine.output + match task.life {
-    :unfinished(_) => "needs {task.lacks.name}"
+fn Outcome.transcript(self) -> Text {
+  @output + match @ending {
+    :unfinished(lacks, _) => "needs {lacks.name}"
     :done(_) => ""
     :failed(problem) => problem.message
   }
+}
+
+fn transcript(source: Str, allowance: Allowance = plenty) -> Text {
+  lesson(source, [], allowance).teacher.transcript()
 }
 
 test "an owner gets an answer or a paused task, which it can resume" {
@@ -148,4 +145,47 @@ test "when allowances run out together, the outer owner gets control first" {
   // The task still holds the three arguments of its `run`, so that hasn't returned. It has 37
   // cells, and its child has 34 in the middle of a test of its loop.
   expect transcript(source) == "needs steps 71\ndone [\"needs steps\", 100]\n"
+}
+
+test "each pupil has their own output, which includes their children's" {
+  policy = `
+    for pupil in pupils {
+      print(name(pupil), run(pupil, 200, 200), [output(pupil)], line(pupil))
+    }
+    discard(pupils[0])
+    name(start(idle))
+    fn idle() {}
+    `
+  result = lesson(policy, [
+    `fn f() { print("child") }; print("a"); run(start(f), 99, 99); return 7`,
+    `print("b"); while true {}`,
+    "print(1)\nprint(",
+  ])
+
+  expect result.teacher.transcript() == `
+    p0 done ["a\nchild\n"] nothing
+    p1 needs steps ["b\n"] 1
+    p2 failed [""] 2
+    only a pupil's task has a name and an output of its own
+    `
+  expect result.pupils.map(pupil => pupil.transcript())
+    == ["a\nchild\n", "b\nneeds steps", "expected a value, but found the end of the file"]
+  expect result.pupils[0].ending == :done(:number(7)) and result.pupils[1].account.steps == 200
+}
+
+test "a lesson that runs out still accounts for its pupils" {
+  result =
+    lesson(`run(pupils[0], 999, 99)`, [`while true {}`, ""], Allowance { steps: 100, cells: 999 })
+  expect result.teacher.transcript() == "needs steps" and result.teacher.account.steps == 100
+  expect result.pupils.map(pupil => pupil.account.steps) == [94, 0]
+}
+
+test "a policy can try a function that a pupil gives as their answer" {
+  policy = `
+    run(pupils[0], 99, 99)
+    let trial = start(answer(pupils[0]), 6)
+    print(run(trial, 99, 99), answer(trial))
+    `
+  expect lesson(policy, [`fn square(n) { return n * n }; return square`]).teacher.output
+    == "done 36\n"
 }

@@ -28,6 +28,8 @@ fn Machine.serve(edit self, service: Service, count: Int) {
     :memory => @tell(:number(@subject(arguments).account.cells))
     :line => @tell(@subject(arguments).line(@functions))
     :variables => @tell(@subject(arguments).variables(@functions))
+    :name => @tell(Value.of_text(@pupil_seat(arguments).name))
+    :output => @tell(Value.of_text(@pupil_seat(arguments).output))
   }
 }
 
@@ -37,7 +39,8 @@ fn Machine.work_for(self, service: Service, arguments: [Value]) -> Int {
     :start => task_cells
     :run => @work_on_child(arguments[0], task => task.waking_work())
     :variables => @work_on_child(arguments[0], task => task.listing_work())
-    :discard | :my_steps | :status | :answer | :problem | :steps | :memory | :line => 0
+    :output => @work_on_child(arguments[0], task => cells_for_bytes(@seats[task.seat].output.size))
+    :discard | :my_steps | :name | :status | :answer | :problem | :steps | :memory | :line => 0
   }
 }
 
@@ -85,15 +88,38 @@ fn Machine.subject(self, arguments: [Value]) -> read Task {
 
 fn Machine.tell(edit self, take finding: Value) { @reply(1, Slot.owned(finding)) }
 
+// The line is measured before it's built. It could be far larger than the caller's storage, since
+// one value can be passed many times over.
 fn Machine.print(edit self, arguments: [Value]) {
-  line = arguments.map(argument => argument.display()).join(" ") + "\n"
-  @reply(arguments.size, Slot.owned(:nothing), cells_for_bytes(line.size))
-  @output.add(line)
+  separators = max(arguments.size, 1)
+  bytes = arguments.sum(argument => argument.display().size) + separators
+  @reply(arguments.size, Slot.owned(:nothing), cells_for_bytes(bytes))
+
+  seat = @running().seat
+  edit output = @seats[seat].output
+  for at, argument in arguments {
+    if at > 0 { output.add(" ") }
+    output.add(argument.display())
+  }
+
+  output.add("\n")
+}
+
+fn Machine.pupil_seat(self, arguments: [Value]) -> read Seat {
+  from self
+
+  id = @child(arguments[0])
+  seat = @seats[@tasks.at(id).seat]
+  if seat.task != id {
+    fail mistake("only a pupil's task has a name and an output of its own")
+  }
+
+  seat
 }
 
 fn Machine.start(edit self, arguments: [Value]) {
   function = callable(arguments[0], arguments.size - 1, @functions)
-  task = Task.new(:unfinished(Computation.new(function, arguments[1..])))
+  task = Task.new(:unfinished(Computation.new(function, arguments[1..])), @running().seat)
   cells = task.account.cells
   id = @tasks.add(task)
   @reply(arguments.size, Slot.owned(:task(id)), cells) catch stalled {
@@ -155,7 +181,7 @@ fn Task.line(self, functions: [Function]) -> Value {
   match @life {
     :unfinished(computation) => :number(computation.line(functions))
     :done(_) => :nothing
-    :failed(problem) => :number(problem.line)
+    :failed(problem) => if problem.line is some(line) { :number(line) } else { :nothing }
   }
 }
 

@@ -1,0 +1,101 @@
+// A lesson is the teacher's policy, run as the owner of one task for each pupil.
+part of machine
+
+// What a policy finds in its variables when it starts.
+const policy_parameters: List<Text> = ["pupils", "lesson_steps", "lesson_memory"]
+
+// A problem's message isn't charged for by its size, so a huge name in it is cut short.
+const max_message_bytes = 200
+
+pub type Source = text(Text) | unreadable(reason: Text)
+
+pub data Pupil { name: Text, source: Source }
+
+pub type Ending = done(Value) | failed(Problem) | unfinished(lacks: Resource, line: Int)
+
+// How one program fared. Its output and account include those of all the tasks that it started.
+pub data Outcome { name: Text, output: Text, ending: Ending, account: Account }
+
+pub data Lesson { allowance: Allowance, teacher: Outcome, pupils: List<Outcome> }
+
+// The place of the teacher or a pupil. It outlasts their task, which a policy may discard.
+type Seat { name: Text, task: TaskId, output: Text = "", result: (Ending, Account)? = none }
+
+// Fails with a SyntaxError if the policy has one. A pupil's only fails that pupil's task.
+pub fn run_lesson(policy: Str, pupils: [Pupil], allowance: Allowance) -> Lesson {
+  var machine = Machine.new(policy, pupils, allowance)
+  machine.run(allowance)
+  machine.into_lesson(allowance)
+}
+
+// The teacher has the last seat, and is charged for the pupils' tasks from the start.
+fn Machine.new(policy: Str, pupils: [Pupil], allowance: Allowance) -> Machine {
+  parameters = policy_parameters.map(name => name[..])
+  var machine = Machine { functions: compiler.compile(policy, 0, parameters) }
+  var ids = List<TaskId>()
+  for pupil in pupils {
+    life = machine.load(pupil.source)
+    ids.push(machine.add_seat(pupil.name, life))
+  }
+
+  arguments: List<Value> = [
+    Value.of_list(ids.map(id => Value.task(id))),
+    :number(allowance.steps),
+    :number(allowance.cells),
+  ]
+  id = machine.add_seat("teacher", :unfinished(Computation.new(0, arguments)))
+  pupil_cells = ids.sum(pupil => machine.tasks.at(pupil).account.cells)
+  edit teacher = machine.tasks.at(id)
+  teacher.children = Set.of(ids)
+  teacher.account.cells += pupil_cells
+  teacher.account.peak_cells += pupil_cells
+  machine
+}
+
+fn Machine.load(edit self, source: Source) -> Life {
+  match source {
+    :unreadable(reason) => :failed(Problem { line: none, message: reason })
+    :text(text) => {
+      first = @functions.size
+      @functions.append(compiler.compile(text, first) catch error {
+        message = error.message.first_bytes(max_message_bytes)
+        return :failed(Problem { line: error.line, message })
+      })
+
+      :unfinished(Computation.new(first, []))
+    }
+  }
+}
+
+fn Machine.add_seat(edit self, name: Str, take life: Life) -> TaskId {
+  task = @tasks.add(Task.new(life, @seats.size))
+  @seats.push(Seat { name, task })
+  task
+}
+
+fn Machine.teacher(self) -> TaskId { @seats[@seats.size - 1].task }
+
+// Keeps what the report needs of a task that's being removed, if it's a whole program.
+fn Machine.record(edit self, id: TaskId, task: Task) {
+  if @seats[task.seat].task != id { return }
+
+  ending: Ending = match task.life {
+    :unfinished(computation) => :unfinished(task.lacks, computation.line(@functions))
+    :done(answer) => :done(answer)
+    :failed(problem) => :failed(problem)
+  }
+
+  @seats[task.seat].result = (ending, task.account)
+}
+
+fn Machine.into_lesson(take self, allowance: Allowance) -> Lesson {
+  _ = @remove_tree(@teacher())
+  var outcomes = List<Outcome>()
+  for seat in take @seats {
+    (ending, account) = seat.result else panic("every task descends from the teacher")
+    outcomes.push(Outcome { name: seat.name, output: seat.output, ending, account })
+  }
+
+  teacher = outcomes.remove(outcomes.size - 1)
+  Lesson { allowance, teacher, pupils: outcomes }
+}
