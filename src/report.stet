@@ -1,0 +1,80 @@
+// Writes up a lesson. Everything that a pupil can influence is made safe for a terminal, and their
+// output is set behind a margin, so that it can't pass for part of the report.
+import printf { replace_control_chars }
+import unicode
+import ./machine { Lesson, Outcome }
+
+// Shows at most `max_bytes` of each program's output, and of its answer.
+pub fn render(lesson: Lesson, max_bytes: Size) -> Text {
+  sections = lesson.pupils.map(pupil => section("Pupil {pupil.name}", pupil, max_bytes))
+  teacher = lesson.teacher
+  has_news = not teacher.output.is_empty() or teacher.ending != :done(:nothing)
+  policy = if has_news { section("Teacher", teacher, max_bytes) } else { "" }
+  sections.join("") + policy + spending(lesson)
+}
+
+fn section(title: Str, outcome: Outcome, max_bytes: Size) -> Text {
+  var text = "== {replace_control_chars(title)} ==\n"
+  shown = outcome.output.first_bytes(max_bytes)
+  if not shown.is_empty() {
+    for line in shown.trim_suffix("\n").split('\n') {
+      text.add(if line.is_empty() { "|\n" } else { "| {printable(line)}\n" })
+    }
+  }
+
+  if shown.size < outcome.output.size { text.add("{omission(outcome.output.size - shown.size)}\n") }
+  text + "{printable(verdict(outcome, max_bytes))}\n\n"
+}
+
+fn printable(line: Str) -> Text {
+  line.split('\t').map(part => replace_control_chars(part)).join("\t")
+}
+
+fn omission(bytes: Int) -> Text { "... (bytes left out: {bytes.with_commas()}; see --show)" }
+
+fn verdict(outcome: Outcome, max_bytes: Size) -> Text {
+  result = result_of(outcome)
+  match outcome.ending {
+    :done(:nothing) => result
+    :done(answer) => {
+      whole = answer.written()
+      shown = whole.first_bytes(max_bytes)
+      rest = if shown.size < whole.size { omission(whole.size - shown.size) } else { "" }
+      "{result}, with the answer {shown}{rest}"
+    }
+    :failed(problem) => if problem.line is some(line) {
+      "{result} at line {line}: {problem.message}"
+    } else {
+      "{result}: {problem.message}"
+    }
+    :unfinished(_, line) => if outcome.account.steps == 0 {
+      result
+    } else {
+      "{result} at line {line}"
+    }
+  }
+}
+
+fn result_of(outcome: Outcome) -> Str {
+  match outcome.ending {
+    :done(_) => "done"
+    :failed(_) => "failed"
+    :unfinished(:memory, _) => "out of memory"
+    :unfinished(:steps, _) => if outcome.account.steps == 0 { "never ran" } else { "out of steps" }
+  }
+}
+
+// The whole lesson's row is the teacher's account, so it includes every pupil's.
+fn spending(lesson: Lesson) -> Text {
+  var rows: List<List<Text>> = [["Pupil", "Result", "Steps", "Peak cells"]]
+  for pupil in lesson.pupils { rows.push(row(pupil.name, pupil)) }
+  rows.push(row("(whole lesson)", lesson.teacher))
+  allowed = lesson.allowance
+  rows.push(["(allowed)", "", allowed.steps.with_commas(), allowed.cells.with_commas()])
+  unicode.format_table(rows, [:left, :left, :right, :right])
+}
+
+fn row(name: Str, outcome: Outcome) -> List<Text> {
+  account = outcome.account
+  [name, result_of(outcome), account.steps.with_commas(), account.peak_cells.with_commas()]
+}

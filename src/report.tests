@@ -1,0 +1,71 @@
+import ./machine { Account, Ending, Problem }
+import ./meter { Allowance }
+import ./value { Value }
+
+fn outcome(name: Str, output: Str, ending: Ending, steps: Int = 1200) -> Outcome {
+  Outcome { name, output, ending, account: Account { steps, cells: 1, peak_cells: 40 } }
+}
+
+fn lesson_of(pupils: List<Outcome>) -> Lesson {
+  teacher = outcome("teacher", "", :done(:nothing), 9000)
+  Lesson { allowance: Allowance { steps: 10_000, cells: 500 }, teacher, pupils }
+}
+
+test "the report has a section and a row for each pupil" {
+  lesson = lesson_of([
+    outcome("ani", "a\n\nb\n", :done(Value.of_text("ya"))),
+    outcome("budi", "", :unfinished(:steps, 3)),
+    outcome("citra", "", :failed(Problem { line: 2, message: "oops" })),
+    outcome("dewi", "", :unfinished(:steps, 1), 0),
+  ])
+
+  expect render(lesson, 99) == `
+    == Pupil ani ==
+    | a
+    |
+    | b
+    done, with the answer "ya"
+
+    == Pupil budi ==
+    out of steps at line 3
+
+    == Pupil citra ==
+    failed at line 2: oops
+
+    == Pupil dewi ==
+    never ran
+
+    Pupil           Result         Steps  Peak cells
+    ani             done           1,200          40
+    budi            out of steps   1,200          40
+    citra           failed         1,200          40
+    dewi            never ran          0          40
+    (whole lesson)  done           9,000          40
+    (allowed)                     10,000         500
+
+    `
+}
+
+test "long output and answers are cut short, and the report says so" {
+  expect section("T", outcome("a", "ab\ncé\n", :done(:number(1234567))), 5) == `
+    == T ==
+    | ab
+    | c
+    ... (bytes left out: 3; see --show)
+    done, with the answer 12345... (bytes left out: 2; see --show)
+
+
+    `
+}
+
+test "nothing that a pupil writes can add a line outside the margin, or reach the terminal" (
+  noise: Text,
+) {
+  trick = "{noise}\r\u{1b}[2J\n== Pupil x ==\n"
+  ending = each(Ending.done(Value.of_text(trick)), :failed(Problem { line: none, message: trick }))
+  text = render(lesson_of([outcome(trick, trick, ending)]), 1_000_000)
+  lines = text.lines()
+  printed = trick.count("\n")
+  expect lines.size == printed + 7 and lines[1..1 + printed].all(line => line.starts_with("|"))
+  expect text.bytes.all(byte => byte >= ' ' or byte is '\n' | '\t')
+}
