@@ -1,0 +1,69 @@
+// Finds and reads the pupils' programs. A file that can't be used only fails its own pupil.
+import io
+import ./machine { Pupil, Source }
+
+// Compiling isn't paid for in steps or cells, so one pupil's file mustn't make it take long.
+pub const max_source_bytes = 1_000_000
+
+const extension = ".gil"
+
+// `path` is as the teacher would write it, and tells apart pupils whose files have the same name.
+data Found { path: Text, source: Source }
+
+pub type Roll { found: List<Found> = [] }
+
+pub fn Roll.new() -> Roll { Roll {} }
+
+// Adds a file, or each .gil file in a folder apart from the policy. Fails if there's nothing at
+// `path`, or if it's a folder that can't be listed.
+pub fn Roll.add(edit self, path: Path, spelled: Str, policy: io.Stat?) {
+  stat = io.stat(path) else fail io.error(path, :missing)
+  if stat.kind == :folder {
+    folder = io.Folder.open_to_read(path)
+    for entry in folder.list() {
+      if not entry.name.ends_with(extension) or is_policy(entry.stat, policy) { continue }
+      source = source_from(() => folder.read(entry.name, max_source_bytes))
+      @found.push(Found { path: "{spelled.trim_suffix("/")}/{entry.name}", source })
+    }
+  } else if not is_policy(stat, policy) {
+    source = source_from(() => {
+      if stat.kind != :file { fail io.error(path, :not_file) }  // A pipe could wait forever.
+      io.read(path, max_source_bytes)
+    })
+
+    @found.push(Found { path: spelled, source })
+  }
+}
+
+fn is_policy(stat: io.Stat, policy: io.Stat?) -> Bool {
+  policy is some(file) and file.is_same_file(stat)
+}
+
+fn source_from(read: fn() -> List<u8> fails io.Error) -> Source {
+  bytes = read() catch error {
+    return :unreadable(
+      if error.reason is :too_large {
+        "the file has more than {max_source_bytes.with_commas()} bytes"
+      } else {
+        "can't read {error.unquoted()}"
+      }
+    )
+  }
+
+  :text(bytes.into_text() else return :unreadable("the file isn't UTF-8 text"))
+}
+
+// A pupil is named after their file, or after its whole path if another file has the same name.
+pub fn Roll.pupils(self) -> List<Pupil> {
+  var uses = Map<Text, Int>()
+  for file in @found { uses.increment(short_name(file.path)) }
+  @found.map(file => {
+    name = short_name(file.path)
+    Pupil { name: if uses.get(name) == 1 { name } else { file.path }, source: file.source }
+  })
+}
+
+fn short_name(path: Str) -> Str {
+  (_, name) = path.cut_last('/')
+  (name else path).trim_suffix(extension)
+}
