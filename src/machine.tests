@@ -189,3 +189,31 @@ test "a policy can try a function that a pupil gives as their answer" {
   expect lesson(policy, [`fn square(n) { return n * n }; return square`]).teacher.output
     == "done 36\n"
 }
+
+// The task holds 37 cells of its own while it runs its child.
+test "when storage runs out together, the outer owner gets control first" {
+  source = `
+    fn hoard() { hoard() }
+    fn middle() { let child = start(hoard); return run(child, 999, 100) }
+    let task = start(middle)
+    print(run(task, 999, LIMIT))
+    print(run(task, 999, 999), answer(task))
+    `
+  expect transcript(source.replace("LIMIT", "137")) == "needs memory\ndone needs memory\n"
+  expect transcript(source.replace("LIMIT", "138")) == "done\ndone needs memory\n"
+}
+
+test "whoever wakes nested tasks pays for their depth" {
+  source = `
+    fn nest(n) { if n > 0 { run(start(nest, n - 1), 99999, 99999) }; while true {} }
+    fn cost(depth) {
+      let task = start(nest, depth)
+      run(task, 20000, 99999)
+      let before = my_steps()
+      run(task, 0, 99999)
+      return my_steps() - before
+    }
+    print(cost(400) - cost(0))
+    `
+  expect transcript(source) == "100\n"
+}

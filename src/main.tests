@@ -1,5 +1,6 @@
 // These tests run the real main on a simulated machine.
 import server/scenarios { CommandResult, run_command, start_command, write_file }
+import ./samples
 
 fn with_class(scene: fn()) {
   scenarios.run(
@@ -100,4 +101,36 @@ test "a reader that goes away ends the tool with 141" with scenarios {
     process.close_output()
     expect process.wait_for_exit(1m) == 141
   })
+}
+
+table Troublemaker | source: Str {
+  spinner          | `while true {}`
+  hoarder          | `let a = [0]; while true { a = [a, a, a, a, a, a, a, a, a] }`
+  chatterer        | `while true { print("aku") }`
+  recurser         | `fn f() { f() }; f()`
+  breeder          | `fn f() {}; while true { start(f) }`
+  nester           | `fn f(n) { if n > 0 { run(start(f, n - 1), 9999999, 9999999) }; while true {} }; f(300)`
+  scribbler        | `}{`
+}
+
+type Classmates = List<Troublemaker> where it.size <= 4
+
+test "under the default policy, classmates can't change how a pupil fares" (
+  seed: Int,
+  classmates: Classmates,
+  steps: u16,
+  cells: u16,
+) {
+  pupil = Pupil { name: "ani", source: :text(samples.program(seed)) }
+  unruly = classmates.map(mate => Pupil { name: mate.name, source: :text(mate.source) })
+  quiet = classmates.map(mate => Pupil { name: mate.name, source: :text("") })
+
+  // The policy itself needs this much for each pupil.
+  size = classmates.size + 1
+  allowance = Allowance { steps: 250 * size + steps, cells: 100 + 60 * size + cells }
+  lesson = machine.run_lesson(default_policy, unruly + [pupil], allowance)
+  expect lesson.teacher.ending == :done(:nothing)
+  expect lesson.pupils.last()
+    == machine.run_lesson(default_policy, quiet + [pupil], allowance).pupils.last()
+  expect lesson.pupils.sum(each_pupil => each_pupil.account.steps) < lesson.teacher.account.steps
 }
