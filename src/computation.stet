@@ -8,10 +8,7 @@ import ./lists { Change }
 import ./meter { Meter }
 import ./operators
 import ./stack { Slot, Stack, Stalled }
-import ./value { Value, mistake }
-
-// An operation costs one step, and one more for each this many cells that it goes through.
-const cells_per_step = 4
+import ./value { Value, cells_per_step, mistake }
 
 // A call in progress. Its arguments and variables begin at `base`, just above the function itself.
 data Frame { function: Int, next: Int = 0, base: Int }

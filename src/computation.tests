@@ -57,8 +57,9 @@ test "numbers compare as the machine's do" (a: i8, b: i8) {
   expect evaluate("{a} == {b}") == "{a == b}" and evaluate("{a} != {b}") == "{a != b}"
 }
 
-test "each operation is a step, and long texts cost more" {
+test "each operation is a step, and joining costs more" {
   expect run("return 1 + 2").steps == 4
+  expect run("return [1] + [2, 3]").steps == 7 + 2
   long = "x".repeat(800)
   expect run("return \"{long}\" + \"{long}\"").steps == 4 + 2 * 102 / 4
 }

@@ -89,7 +89,7 @@ test "the random programs end in every way, and are paused inside their children
     for _ in 0..40 {
       machine.run(Allowance { steps: 50, cells: whole.cells })
       teacher = machine.tasks.at(machine.teacher())
-      if teacher.waking_work() >= 2 { seen.add("nested") }
+      if teacher.interrupted is some(run) and run.depth >= 2 { seen.add("nested") }
       seen.add(teacher.status().display())
     }
   }

@@ -215,5 +215,5 @@ test "whoever wakes nested tasks pays for their depth" {
     }
     print(cost(400) - cost(0))
     `
-  expect transcript(source) == "100\n"
+  expect transcript(source) == "400\n"
 }

@@ -1,5 +1,5 @@
 // What the operators do to values.
-import ./value { Value, mistake }
+import ./value { Value, cells_per_step, mistake }
 
 pub table Operator | symbol: Str {
   add              | "+"
@@ -15,11 +15,11 @@ pub table Operator | symbol: Str {
   at_least         | ">="
 }
 
-// Returns the number of cells that `apply` may have to go through.
+// Returns the work that `apply` may take, in cells. Joining lists takes a step for each new item.
 pub fn Operator.work(self, left: Value, right: Value) -> Int {
-  match (self, left) {
+  match (self, right) {
     (:add, :text(_)) => left.cells() + right.cells()
-    (:add, :list(_)) => right.cells()
+    (:add, :list(items)) => items.size() * cells_per_step
     else => min(left.cells(), right.cells())
   }
 }

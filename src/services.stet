@@ -4,7 +4,7 @@
 // as the steps that it has left. It could then print something else when it's run in slices.
 part of machine
 
-const work_per_variable = 16
+const work_per_variable = 4 * cells_per_step
 
 // Pays for the running task's next operation, which takes `count` arguments, and carries it out.
 fn Machine.serve(edit self, service: Service, count: Int) {
@@ -49,8 +49,9 @@ fn Machine.work_on_child(self, value: Value, work: fn(Task) -> Int) -> Int {
   if @find_child(value) is some(id) { work(@tasks.at(id)) } else { 0 }
 }
 
-// Whoever wakes a deep chain pays for that, or nesting would buy time that isn't counted.
-fn Task.waking_work(self) -> Int { @interrupted?.depth else 0 }
+// Whoever wakes a deep chain pays a step for each task in it, or nesting would buy time that isn't
+// counted.
+fn Task.waking_work(self) -> Int { (@interrupted?.depth else 0) * cells_per_step }
 
 fn Task.listing_work(self) -> Int {
   if @life is :unfinished(computation) {

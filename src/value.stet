@@ -15,6 +15,9 @@ pub type Value =
   | function(Int)  // its position among the functions of all the lesson's programs
   | task(TaskId)
 
+// An operation costs one step, and one more for each this many cells of work.
+pub const cells_per_step = 4
+
 const bytes_per_cell = 8
 const header_cells = 2  // what an empty text or list takes
 
