@@ -95,7 +95,16 @@ pub fn Computation.is_priced(self) -> Bool { @owed is not none }
 
 pub fn Computation.set_price(edit self, work: Int) { @owed = 1 + work / cells_per_step }
 
+// Pays what the allowances permit toward the next operation, and stalls if that isn't all of it.
 pub fn Computation.pay(edit self, edit meter: Meter) {
+  // Installments add up to exactly the price, and change nothing else in the computation.
+  claim old @owed is some(before)
+    and @owed is some(after)
+    and after >= 0
+    and before - after == meter.clock - old meter.clock
+  claim succeeds == (@owed == 0)
+  claim identical(self, Computation { ..old self, owed: @owed })
+
   owed = @owed else panic("an operation is priced before it's paid for")
   rest = owed - meter.pay(owed)
   @owed = rest
