@@ -134,3 +134,20 @@ test "under the default policy, classmates can't change how a pupil fares" (
     == machine.run_lesson(default_policy, quiet + [pupil], allowance).pupils.last()
   expect lesson.pupils.sum(each_pupil => each_pupil.account.steps) < lesson.teacher.account.steps
 }
+
+const example_class = embed "../examples/class/"
+const short_first: Str = embed "../policies/short-first.gil"
+
+test "the example class, under the example policy" {
+  pupils = example_class.map(((name, bytes)) => Pupil { name, source: :text(bytes.utf8_lossy()) })
+  lesson = machine.run_lesson(short_first, pupils, Allowance { steps: 200_000, cells: 20_000 })
+  expect lesson.teacher.output.lines() == [
+    "round 1 eko.gil: failed",
+    "round 2 citra.gil: done",
+    "round 3 ani.gil: done",
+    "round 4 dewi.gil: needs memory",
+    `budi.gil is stuck at line 5 with [["n", 10]]`,
+  ]
+  expect lesson.pupils[0].output == "Bilangan prima: [2, 3, 5, 7, 11, 13, 17, 19, 23, 29]\n"
+  expect lesson.pupils[2].ending == :done(:number(300))
+}

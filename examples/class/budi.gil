@@ -1,0 +1,5 @@
+# Budi forgot to count down.
+let n = 10
+print("Hitung mundur!")
+while n > 0 {
+}
