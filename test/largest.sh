@@ -1,0 +1,44 @@
+#!/bin/sh
+# Runs the built program, $PROGRAM, on the largest files and the default allowances.
+set -e
+
+expect_row() {
+  grep -Eq "^$1 +$2 " report || { echo "expected $1 to be '$2':"; tail -n 60 report; exit 1; }
+}
+
+repeat() { yes -- "$1" | head -n "$2" | tr -d '\n'; }
+
+# Each of these has the whole lesson to itself.
+alone() {
+  "$PROGRAM" "$1.gil" > report
+  expect_row "$1" "$2"
+}
+
+{ printf 'return '; repeat - 999992; printf 1; } > longest.gil
+alone longest done
+{ printf 'while true {'; repeat 'break;' 160000; echo '}'; } > breaks.gil
+alone breaks done
+{ printf 'return '; repeat '[' 199; repeat ']' 199; } > nested.gil
+alone nested done
+{ printf 'return '; repeat '[' 999000; } > too_nested.gil
+alone too_nested failed
+{ printf 'let a = [0]; for i in 0..199 { a = [a] }; a'; repeat '[0]' 199; echo ' = 1'; } > path.gil
+alone path done
+echo 'let a = []; for i in 0..600000 { a = [a] }; if a == a { return a }' > deep_list.gil
+alone deep_list done
+echo 'fn f() { f() }; f()' > recursion.gil
+alone recursion 'out of memory'
+echo 'fn f() { run(start(f), 99999999, 99999999) }; f()' > descendants.gil
+alone descendants 'out of memory'
+echo 'while true { print("aku") }' > chatter.gil
+alone chatter 'out of memory'
+{ printf 'let s = "x"; for i in 0..20 { s = s + s }; print('; repeat 's,' 2000; echo ')'; } > wide.gil
+alone wide 'out of memory'
+
+# One pupil does their exercise among forty endless loops and all of the above.
+for n in $(seq 40); do echo 'while true {}' > "loop$n.gil"; done
+echo 'let sum = 0; for i in 0..100001 { sum = sum + i }; print(sum)' > ani.gil
+"$PROGRAM" . > report
+grep -qx '| 5000050000' report
+expect_row ani done
+test "$(grep -Ec '^loop[0-9]+ +out of steps ' report)" = 40
