@@ -12,3 +12,13 @@
 4. When allowances run out together, control returns to the outermost owner.
 5. My program gives the same output and step count however it is cut into slices.
 6. The report shows what each pupil really printed and spent, and no pupil can forge a line of it.
+
+## Other rules that a user would notice
+LANGUAGE.md has the rules of the language.
+- A program's file may have 1,000,000 bytes, and its brackets and blocks may nest 200 deep. The spec gives no such limits, but compiling isn't paid for in steps, so rule 1 needs them. Tasks, calls and lists nest as deeply as storage allows.
+- A pupil's file that has a syntax error, is too large, isn't UTF-8 or can't be read fails only that pupil. So does a pipe, or a link inside a folder. A name on the command line that doesn't exist stops the lesson from starting.
+- Pupils come in the order of the command line, and by name within a folder. Folders within a folder aren't searched, and the policy's file is never taken for a pupil's.
+- A pupil is named after their file, or after its whole path if two files have the same name.
+- The default policy keeps about a tenth of the steps for itself, and doesn't pass an unused share on to others. It needs a lesson of at least 250 steps and 60 cells for each pupil, and 100 cells more.
+- A pupil who was given no steps is reported as "never ran". One whose task the policy discarded is reported as they stood then.
+- In the report, control characters other than tabs are shown as U+FFFD.
