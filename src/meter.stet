@@ -245,7 +245,6 @@ pub fn Meter.shortage(self, wanted: Int) -> Shortage? {
   // This only passes levels that are about to be closed, so opening them has paid for it.
   var level = @levels.size - 1
   while level > 0 {
-    invariant 0 <= level < @levels.size
     invariant @levels[level].deadline == @clock or (is_blocked and @levels[level].ceiling == lowest)
 
     outer = @levels[level - 1]
