@@ -30,6 +30,8 @@ const plain_statements: List<Text> = [
   "if len(xs) > 1 \{ pop(xs) }",
   "print(n, xs == [xs], my_steps())",
   "print(len(s), xs[len(xs) - 1])",
+  "print(len([[n, s], xs][n % 2]), (text(xs) + s)[0])",
+  "for c in text(n) \{ s = s + c }",
   "if n == 1 \{ n = n / 0 }",
 ]
 
