@@ -21,9 +21,15 @@ pub data Lesson { allowance: Allowance, teacher: Outcome, pupils: List<Outcome> 
 // The place of the teacher or a pupil. It outlasts their task, which a policy may discard.
 type Seat { name: Text, task: TaskId, output: Text = "", result: (Ending, Account)? = none }
 
+// The tasks of the teacher and the pupils take `needed` cells before any of them has run.
+pub data TooLittleStorage { needed: Int }
+
 // Fails with a SyntaxError if the policy has one. A pupil's only fails that pupil's task.
 pub fn run_lesson(policy: Str, pupils: [Pupil], allowance: Allowance) -> Lesson {
   var machine = Machine.new(policy, pupils, allowance)
+  needed = machine.tasks.at(machine.teacher()).account.cells
+  if needed > allowance.cells { fail TooLittleStorage { needed } }
+
   machine.run(allowance)
   machine.into_lesson(allowance)
 }

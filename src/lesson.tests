@@ -187,6 +187,23 @@ test "pupils who take turns fare as each would alone, without pauses" (
   expect outcomes(in_turns, pupils) == alone
 }
 
+test "a lesson never uses more than it's allowed, however little that is" (
+  seeds: [Int; 2],
+  steps: u8,
+  cells: u8,
+) {
+  policy = `for pupil in pupils { run(pupil, 9999, 9999) }`
+  allowance = Allowance { steps, cells }
+  lesson = run_lesson(policy, seeds.map(sample_pupil), allowance) catch TooLittleStorage(storage) {
+    expect cells < storage.needed and storage.needed == 105
+    return
+  }
+
+  for outcome in lesson.pupils + [lesson.teacher] {
+    expect outcome.account.steps <= steps and outcome.account.peak_cells <= cells
+  }
+}
+
 // Without this, the tests above could pass on programs that never got going.
 test "the random programs end in every way, and are paused inside their children" {
   var seen = Set<Text>()

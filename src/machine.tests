@@ -2,7 +2,7 @@ const plenty = Allowance { steps: 1_000_000, cells: 100_000 }
 
 fn lesson(policy: Str, sources: [Str], allowance: Allowance = plenty) -> Lesson {
   pupils = List.filled_by(sources.size, at => Pupil { name: "p{at}", source: :text(sources[at]) })
-  run_lesson(policy, pupils, allowance) catch e { panic("line {e.line}: {e.message}") }
+  run_lesson(policy, pupils, allowance) catch e { panic("the lesson can't start: {e}") }
 }
 
 // Returns what the program printed, followed by its problem or what it ran out of.

@@ -4,7 +4,8 @@
 import cli
 import io
 import system
-import ./machine { Pupil }
+import ./lexer { SyntaxError }
+import ./machine { Pupil, TooLittleStorage }
 import ./meter { Allowance }
 import ./report
 import ./roll { Roll }
@@ -57,7 +58,10 @@ fn main() -> u8 {
 
   allowance = Allowance { steps: options.steps, cells: options.memory }
   lesson = machine.run_lesson(policy, pupils, allowance) catch e {
-    return report_error(2, "line {e.line} of the policy: {e.message}")
+    return report_error(2, match e {
+      SyntaxError(error) => "line {error.line} of the policy: {error.message}"
+      TooLittleStorage(storage) => "this class needs --memory {storage.needed} or more to start"
+    })
   }
 
   io.with_stdout(add => add(report.render(lesson, options.show))) catch e {

@@ -84,6 +84,8 @@ test "a lesson that can't start exits with 2" with scenarios {
     ("x", `"x": no such file or folder`),
     ("class --policy x", `"x": no such file or folder`),
     (".", "found no pupil's .gil file"),
+    ("class/ani.gil --memory 10", "this class needs --memory 71 or more to start"),
+    ("class/ani.gil --memory 70", "this class needs --memory 71 or more to start"),
     (
       "class --policy class/notes.txt",
       "line 1 of the policy: expected a statement, but found 'not'",
@@ -92,6 +94,17 @@ test "a lesson that can't start exits with 2" with scenarios {
 
   with_class(() => {
     expect run_command(arguments) == CommandResult { exit_code: 2, stderr: "giliran: {message}\n" }
+  })
+}
+
+test "a lesson starts if its tasks just fit" with scenarios {
+  with_class(() => {
+    result = run_command("class/ani.gil --memory 71")
+    expect result.exit_code == 1 and result.stdout.ends_with(`
+      (whole lesson)  out of memory            1          71
+      (allowed)                      100,000,000          71
+
+      `)
   })
 }
 
