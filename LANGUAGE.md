@@ -73,6 +73,8 @@ The program that starts a task is its *owner*, and nobody else can use the task.
 | `my_steps()` | The steps that the caller has spent, with its descendants' |
 | `name(pupil)`, `output(pupil)` | For a policy: a pupil's name, and all that they have printed |
 
+A task can hold a large value in one cell, as an argument, but the list from `variables` holds it in full. So that an owner can afford to look, that list takes at most ten times `memory(task)`, and 1,000 cells more. A value or a name that there's no room for is shown as `"<large>"`.
+
 What a task prints goes into the output of the pupil or teacher whose program started it. When a task ends, the tasks that it started are discarded.
 
 ### Allowances

@@ -4,6 +4,7 @@
 // out, all at once. One that stalls has changed nothing but what it owes. That is why pauses never
 // alter a program's output or its count of steps.
 import ./code { Function, Instruction, Op, Service }
+import ./listing { Binding }
 import ./lists { Change }
 import ./meter { Meter }
 import ./operators
@@ -49,19 +50,17 @@ fn Computation.instruction(self, functions: [Function]) -> read Instruction {
 pub fn Computation.line(self, functions: [Function]) -> Int { @instruction(functions).line }
 
 // Returns a name and a value for each variable in scope in the innermost call, oldest first.
-pub fn Computation.variables(self, functions: [Function]) -> List<Value> {
-  var pairs = List<Value>(), scope = @instruction(functions).scope
+pub fn Computation.variables(self, functions: [Function]) -> Value {
+  var bindings = List<Binding>(), scope = @instruction(functions).scope
   while scope is some(at) {
     variable = functions[@frame.function].variables[at]
-    pairs.push(Value.of_list([
-      :text(variable.name),
-      @stack.slots[@frame.base + variable.slot].value,
-    ]))
+    value = @stack.slots[@frame.base + variable.slot].value
+    bindings.push(Binding { name: :text(variable.name), value })
     scope = variable.outer
   }
 
-  pairs.reverse()
-  pairs
+  bindings.reverse()
+  listing.pairs(bindings, @stack.cells)
 }
 
 // There are never more variables than this.

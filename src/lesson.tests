@@ -69,6 +69,7 @@ fn Machine.audit(self) {
     expect task.account.steps >= children.sum(account => account.steps)
     expect task.account.peak_cells >= task.account.cells
     expect not task.has_spare_memory()
+    expect recount(task.variables(@functions)) <= 10 * task.account.cells + 1000
   }
 
   for at, seat in @seats {

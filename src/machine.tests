@@ -104,6 +104,18 @@ test "an owner can look inside a paused task" {
   expect transcript(source) == `100 39 4 [["word", "hi"], ["i", 3]] nothing` + "\n"
 }
 
+test "an argument that's passed many times over is only listed while there's room" {
+  source = `
+    fn spin(a, b, c, d) { let n = 7; while true {} }
+    fn share() { let items = []; for i in 0..5000 { push(items, i) }; spin(items, items, items, 1) }
+    let task = start(share)
+    run(task, 99999, 9999)
+    let seen = variables(task)
+    print(memory(task), len(seen[0][1]), len(seen[1][1]), seen[2], seen[3], seen[4])
+    `
+  expect transcript(source) == `5041 5000 5000 ["c", "<large>"] ["d", 1] ["n", 7]` + "\n"
+}
+
 test "an owner can see where and why a task failed" {
   source = `
     fn bad() {

@@ -188,5 +188,5 @@ fn Task.line(self, functions: [Function]) -> Value {
 
 fn Task.variables(self, functions: [Function]) -> Value {
   :unfinished(computation) = @life else return Value.of_list([])
-  Value.of_list(computation.variables(functions))
+  computation.variables(functions)
 }
