@@ -1,5 +1,6 @@
 // These tests run the real main on a simulated machine.
 import server/scenarios { CommandResult, run_command, start_command, write_file }
+import ./machine { Lesson }
 import ./samples
 
 fn with_class(scene: fn()) {
@@ -116,14 +117,44 @@ test "a reader that goes away ends the tool with 141" with scenarios {
   })
 }
 
-table Troublemaker | source: Str {
-  spinner          | `while true {}`
-  hoarder          | `let a = [0]; while true { a = [a, a, a, a, a, a, a, a, a] }`
-  chatterer        | `while true { print("aku") }`
-  recurser         | `fn f() { f() }; f()`
-  breeder          | `fn f() {}; while true { start(f) }`
-  nester           | `fn f(n) { if n > 0 { run(start(f, n - 1), 9999999, 9999999) }; while true {} }; f(300)`
-  scribbler        | `}{`
+// The last four hold little or nothing of what an owner finds when it looks inside them.
+type Troublemaker =
+  | spinner
+  | hoarder
+  | chatterer
+  | recurser
+  | breeder
+  | nester
+  | scribbler
+  | sharer
+  | quoter
+  | namer
+  | declarer
+
+// Returns a program that passes one value as all `count` arguments of a call that never ends.
+fn endless_call(value: Str, count: Int) -> Text {
+  parameters = List.filled_by(count, at => "a{at}").join(", ")
+  "fn spin({parameters}) \{ while true \{} }; fn share(a) \{ spin({"a, ".repeat(count)}) }\n"
+    + "share({value})"
+}
+
+fn Troublemaker.pupil(self) -> Pupil {
+  source: Text = match self {
+    :spinner => `while true {}`
+    :hoarder => `let a = [0]; while true { a = [a, a, a, a, a, a, a, a, a] }`
+    :chatterer => `while true { print("aku") }`
+    :recurser => `fn f() { f() }; f()`
+    :breeder => `fn f() {}; while true { start(f) }`
+    :nester =>
+      `fn f(n) { if n > 0 { run(start(f, n - 1), 9999999, 9999999) }; while true {} }; f(300)`
+    :scribbler => `}{`
+    :sharer => `let a = []; for i in 0..5000 { push(a, i) }; ` + endless_call("a", 1000)
+    :quoter => endless_call("\"{"x".repeat(40_000)}\"", 100)
+    :namer => "let {"x".repeat(40_000)} = 1; while true \{}"
+    :declarer => endless_call("1", 500)
+  }
+
+  Pupil { name: @name, source: :text(source) }
 }
 
 type Classmates = List<Troublemaker> where it.size <= 4
@@ -135,7 +166,7 @@ test "under the default policy, classmates can't change how a pupil fares" (
   cells: u16,
 ) {
   pupil = Pupil { name: "ani", source: :text(samples.program(seed)) }
-  unruly = classmates.map(mate => Pupil { name: mate.name, source: :text(mate.source) })
+  unruly = classmates.map(mate => mate.pupil())
   quiet = classmates.map(mate => Pupil { name: mate.name, source: :text("") })
 
   // The policy itself needs this much for each pupil.
@@ -146,6 +177,30 @@ test "under the default policy, classmates can't change how a pupil fares" (
   expect lesson.pupils.last()
     == machine.run_lesson(default_policy, quiet + [pupil], allowance).pupils.last()
   expect lesson.pupils.sum(each_pupil => each_pupil.account.steps) < lesson.teacher.account.steps
+}
+
+const policies = embed "../policies/"
+
+// Returns the lesson, with the least that NOTES.md says the example policy needs for two pupils.
+fn lesson_for_two(policy: [u8], first: Pupil) -> Lesson {
+  ani = Pupil { name: "ani", source: :text(`print("Halo"); let n = 1; while true {}`) }
+  machine.run_lesson(policy.utf8_lossy(), [first, ani], Allowance {
+    steps: 400_000,
+    cells: 321_000,
+  })
+}
+
+test "no classmate stops any of our policies, or changes how the next pupil fares under it" {
+  (_, policy) = policies[each(0..policies.size)]
+  calm = lesson_for_two(policy, Pupil { name: "quiet", source: :text("") })
+  for mate in Troublemaker.all {
+    lesson = lesson_for_two(policy, mate.pupil())
+    expect lesson.teacher.ending == :done(:nothing) and lesson.pupils[1] == calm.pupils[1]
+
+    // What the policy says of the pupil is still there, and early enough for the report to show it.
+    expect lesson.teacher.output.lines().last() == calm.teacher.output.lines().last()
+    expect lesson.teacher.output.size < 400
+  }
 }
 
 const example_class = embed "../examples/class/"

@@ -42,3 +42,14 @@ echo 'let sum = 0; for i in 0..100001 { sum = sum + i }; print(sum)' > ani.gil
 grep -qx '| 5000050000' report
 expect_row ani done
 test "$(grep -Ec '^loop[0-9]+ +out of steps ' report)" = 40
+
+# A policy prints the variables of forty pupils who each pass one long list as 1,000 arguments.
+mkdir sharers
+{
+  echo "fn spin($(seq 1000 | sed 's/^/a/' | paste -sd, -)) { while true {} }"
+  echo "let a = []; for i in 0..5000 { push(a, i) }; spin($(repeat a, 1000))"
+} > sharer
+for n in $(seq 40); do cp sharer "sharers/$n.gil"; done
+echo 'for pupil in pupils { run(pupil, 99999, 10000); print(variables(pupil)) }' > inspector
+"$PROGRAM" sharers --policy inspector > report
+expect_row '\(whole lesson\)' done
