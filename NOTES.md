@@ -18,7 +18,8 @@ LANGUAGE.md has the rules of the language.
 - A program's file may have 1,000,000 bytes, and its brackets and blocks may nest 200 deep. The spec gives no such limits, but compiling isn't paid for in steps, so rule 1 needs them. Tasks, calls and lists nest as deeply as storage allows.
 - A pupil's file that has a syntax error, is too large, isn't UTF-8 or can't be read fails only that pupil. So does a pipe, or a link inside a folder. A name on the command line that doesn't exist stops the lesson from starting.
 - Pupils come in the order of the command line, and by name within a folder. Folders within a folder aren't searched, and the policy's file is never taken for a pupil's.
-- A pupil is named after their file, or after its whole path if two files have the same name.
+- A pupil is named after their file, or after its whole path if another file has that name or path. Control characters in a name become U+FFFD.
+- The report puts a name in quotes unless it's made of ASCII letters, digits, `_-./'` and single spaces between them, and isn't "Pupil". In quotes, whatever isn't printable ASCII or a visible letter is shown by its number, as in `\u{200b}`.
 - The default policy keeps about a tenth of the steps for itself, and doesn't pass an unused share on to others. It needs a lesson of at least 250 steps and 60 cells for each pupil, and 100 cells more.
 - policies/short-first.gil gives each pupil 111,100 steps and 10,000 cells, whatever the lesson has. It needs a lesson of at least 200,000 steps and 10,500 cells for each pupil, and 300,000 cells more. It prints the first 200 characters of a stuck pupil's variables.
 - A lesson doesn't start if --memory can't hold its tasks before they run, which takes up to 34 cells for each pupil and 37 more.

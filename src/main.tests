@@ -80,6 +80,36 @@ test "files with the same name are told apart" with scenarios {
   })
 }
 
+test "a file's name can't forge a row, a classmate's name or a line that the policy prints"
+    with scenarios {
+  with_class(() => {
+    for name in ["(whole lesson)", "ani.gil", "x\nbudi"] { write_file("class/{name}.gil", "") }
+    write_file("ani.gil", "")
+    write_file("turns", "for pupil in pupils \{ print(name(pupil)) }")
+    report = run_command("class ani.gil --policy turns --steps 999 --memory 999").stdout
+    expect report.cut_text("== Teacher ==\n").1 == `
+      | (whole lesson)
+      | class/ani.gil
+      | class/ani.gil.gil
+      | budi
+      | x�budi
+      | ani.gil
+      done
+
+      Pupil              Result     Steps  Peak cells
+      "(whole lesson)"   never ran      0          33
+      class/ani.gil      never ran      0          33
+      class/ani.gil.gil  never ran      0          33
+      budi               never ran      0          33
+      "x\u{fffd}budi"    never ran      0          33
+      ani.gil            never ran      0          33
+      (whole lesson)     done          46         264
+      (allowed)                       999         999
+
+      `
+  })
+}
+
 test "a lesson that can't start exits with 2" with scenarios {
   (arguments, message) = each(
     ("x", `"x": no such file or folder`),

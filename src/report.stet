@@ -6,15 +6,42 @@ import ./machine { Lesson, Outcome }
 
 // Shows at most `max_bytes` of each program's output, and of its answer.
 pub fn render(lesson: Lesson, max_bytes: Size) -> Text {
-  sections = lesson.pupils.map(pupil => section("Pupil {pupil.name}", pupil, max_bytes))
+  sections = lesson.pupils.map(pupil => section("Pupil {label(pupil.name)}", pupil, max_bytes))
   teacher = lesson.teacher
   has_news = not teacher.output.is_empty() or teacher.ending != :done(:nothing)
   policy = if has_news { section("Teacher", teacher, max_bytes) } else { "" }
   sections.join("") + policy + spending(lesson)
 }
 
+// Pupils name their own files, so a name that could pass for anything else is put in quotes.
+fn label(name: Str) -> Text {
+  if is_plain(name) { return name }
+
+  var text = "\""
+  for char in name.chars { text.add(spelled(char)) }
+  text + "\""
+}
+
+// Two spaces would pass for the gap between columns, and "Pupil" for the table's heading.
+fn is_plain(name: Str) -> Bool {
+  name.bytes.all(
+    byte => byte is 'a'..='z' | 'A'..='Z' | '0'..='9' | ' ' | '_' | '-' | '.' | '/' | '\''
+  )
+    and not name.is_empty()
+    and name == name.trim()
+    and not name.contains("  ")
+    and name != "Pupil"
+}
+
+fn spelled(char: Char) -> Text {
+  if char is '"' | '\\' { return "\\{char}" }
+  is_visible =
+    char is ' '..='~' or (unicode.is_letter(char) and not unicode.is_default_ignorable(char))
+  if is_visible { "{char}" } else { "\\u\{{Int(char).hex(1)}}" }
+}
+
 fn section(title: Str, outcome: Outcome, max_bytes: Size) -> Text {
-  var text = "== {replace_control_chars(title)} ==\n"
+  var text = "== {title} ==\n"
   shown = outcome.output.first_bytes(max_bytes)
   if not shown.is_empty() {
     for line in shown.trim_suffix("\n").split('\n') {
@@ -67,7 +94,7 @@ fn result_of(outcome: Outcome) -> Str {
 // The whole lesson's row is the teacher's account, so it includes every pupil's.
 fn spending(lesson: Lesson) -> Text {
   var rows: List<List<Text>> = [["Pupil", "Result", "Steps", "Peak cells"]]
-  for pupil in lesson.pupils { rows.push(row(pupil.name, pupil)) }
+  for pupil in lesson.pupils { rows.push(row(label(pupil.name), pupil)) }
   rows.push(row("(whole lesson)", lesson.teacher))
   allowed = lesson.allowance
   rows.push(["(allowed)", "", allowed.steps.with_commas(), allowed.cells.with_commas()])

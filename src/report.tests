@@ -69,3 +69,30 @@ test "nothing that a pupil writes can add a line outside the margin, or reach th
   expect lines.size == printed + 7 and lines[1..1 + printed].all(line => line.starts_with("|"))
   expect text.bytes.all(byte => byte >= ' ' or byte is '\n' | '\t')
 }
+
+test label {
+  "ani"                 => "ani"
+  "7b/Siti Nur'aini"    => "7b/Siti Nur'aini"
+  "André"               => `"André"`
+  "\u{430}ni"           => "\"\u{430}ni\""
+  "ani "                => `"ani "`
+  "ani\u{200b}\u{3164}" => `"ani\u{200b}\u{3164}"`
+  "ani  done  1  1"     => `"ani  done  1  1"`
+  "ani ==\n"            => `"ani ==\u{a}"`
+  `"a\b"`               => `"\"a\\b\""`
+  ""                    => `""`
+}
+
+test "no name makes a row that reads as one of the table's own, or as a classmate's" (noise: Text) {
+  copied = each("(whole lesson)", "(allowed)", "Pupil", "ani")
+  name = each(copied, " {copied}", "{copied}  {noise}", "\u{200e}{copied}", "{noise}\n{copied}")
+  classmates: List<Outcome> = if name == "ani" { [] } else { [outcome("ani", "", :done(:nothing))] }
+  rows = spending(lesson_of(classmates + [outcome(name, "", :done(:nothing))])).lines()
+  expect rows.size == classmates.size + 4
+  expect rows.count(line => line.trim().starts_with("{copied}  ")) == 1
+}
+
+test "different names are never shown alike" (a: Text, b: Text) {
+  other = each(b, label(a), "{a} ", "{a}\r")
+  expect (label(a) == label(other)) == (a == other)
+}

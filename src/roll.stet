@@ -1,5 +1,6 @@
 // Finds and reads the pupils' programs. A file that can't be used only fails its own pupil.
 import io
+import printf { replace_control_chars }
 import ./machine { Pupil, Source }
 
 // Compiling isn't paid for in steps or cells, so one pupil's file mustn't make it take long.
@@ -53,13 +54,19 @@ fn source_from(read: fn() -> List<u8> fails io.Error) -> Source {
   :text(bytes.into_text() else return :unreadable("the file isn't UTF-8 text"))
 }
 
-// A pupil is named after their file, or after its whole path if another file has the same name.
+// A pupil is named after their file, or after its whole path if another file could go by that name.
+// A policy may print a name, so it mustn't hold a line break.
 pub fn Roll.pupils(self) -> List<Pupil> {
+  paths = @found.map(file => replace_control_chars(file.path))
   var uses = Map<Text, Int>()
-  for file in @found { uses.increment(short_name(file.path)) }
-  @found.map(file => {
-    name = short_name(file.path)
-    Pupil { name: if uses.get(name) == 1 { name } else { file.path }, source: file.source }
+  for path in paths {
+    uses.increment(short_name(path))
+    if path != short_name(path) { uses.increment(path) }
+  }
+
+  List.filled_by(paths.size, at => {
+    name = short_name(paths[at])
+    Pupil { name: if uses.get(name) == 1 { name } else { paths[at] }, source: @found[at].source }
   })
 }
 
