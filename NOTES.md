@@ -23,5 +23,5 @@ LANGUAGE.md has the rules of the language.
 - The default policy keeps about a tenth of the steps for itself, and doesn't pass an unused share on to others. It needs a lesson of at least 250 steps and 60 cells for each pupil, and 100 cells more.
 - policies/short-first.gil gives each pupil 111,100 steps and 10,000 cells, whatever the lesson has. It needs a lesson of at least 200,000 steps and 10,500 cells for each pupil, and 300,000 cells more. It prints the first 200 characters of a stuck pupil's variables.
 - A lesson doesn't start if --memory can't hold its tasks before they run, which takes up to 34 cells for each pupil and 37 more.
-- A pupil who was given no steps is reported as "never ran". One whose task the policy discarded is reported as they stood then.
+- A pupil who was given no steps is reported as "never ran". One who was running when the lesson ran out is reported as out of whatever the lesson was. One whose task the policy discarded is reported as they stood then.
 - In the report, control characters other than tabs are shown as U+FFFD.

@@ -137,6 +137,7 @@ fn Machine.pause(edit self, wanted: Int) {
 
   for depth in 1..@chain.size - shortage.level {
     child = @running_id()
+    @running().lacks = shortage.resource
     rest = @leave()
     @running().interrupted = Interrupted { child, rest, depth }
   }

@@ -192,6 +192,15 @@ test "a lesson that runs out still accounts for its pupils" {
   expect result.pupils.map(pupil => pupil.account.steps) == [94, 0]
 }
 
+test "a pupil who is paused along with the lesson lacks what the lesson ran out of" {
+  (source, lacks) = each((`fn f() { f() }; f()`, Resource.memory), (`while true {}`, :steps))
+  policy =
+    `run(pupils[0], 9, EARLIER); run(pupils[0], 9999, 9999)`.replace("EARLIER", each("0", "99"))
+  result = lesson(policy, [source], Allowance { steps: 999, cells: 200 })
+  expect result.teacher.ending == :unfinished(lacks, 1)
+  expect result.pupils[0].ending == :unfinished(lacks, 1)
+}
+
 test "a policy can try a function that a pupil gives as their answer" {
   policy = `
     run(pupils[0], 99, 99)
