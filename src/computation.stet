@@ -3,13 +3,15 @@
 // An operation is priced once, paid for in as many installments as it takes, and only then carried
 // out, all at once. One that stalls has changed nothing but what it owes. That is why pauses never
 // alter a program's output or its count of steps.
+part slicing
+
 import ./code { Function, Instruction, Op, Service }
 import ./listing { Binding }
 import ./lists { Change }
 import ./meter { Meter }
 import ./operators
 import ./stack { Slot, Stack, Stalled }
-import ./value { Value, cells_per_step, mistake }
+import ./value { Mistake, Value, cells_per_step, mistake }
 
 // A call in progress. Its arguments and variables begin at `base`, just above the function itself.
 data Frame { function: Int, next: Int = 0, base: Int }
@@ -69,14 +71,25 @@ pub fn Computation.slots_in_call(self) -> Int { @stack.slots.size - @frame.base 
 // Runs until there's a reason to stop. Fails with Stalled or a Mistake, at the operation concerned.
 // A finished computation has just its answer on the stack.
 pub fn Computation.advance(edit self, functions: [Function], edit meter: Meter) -> Stop {
+  claim meter.cells - old meter.cells == @stack.cells - old @stack.cells
+
+  // It never stalls while every allowance would let it go on.
+  claim if fails Stalled(stalled) { meter.is_short(stalled.wanted) }
+
   loop {
-    op = @instruction(functions).op
-    if op is :service(service, count) { return :needs(service, count) }
-    if not @is_priced() { @set_price(@work(op)) }
-    @pay(edit meter)
-    next = @execute(op, functions, edit meter) else return :finished
-    @go_to(next)
+    if @try_operation(functions, edit meter) is some(stop) { return stop }
   }
+}
+
+// Pays for the next operation and carries it out, unless it's a service.
+inline fn Computation.try_operation(edit self, functions: [Function], edit meter: Meter) -> Stop? {
+  op = @instruction(functions).op
+  if op is :service(service, count) { return :needs(service, count) }
+  if not @is_priced() { @set_price(@work(op)) }
+  @pay(edit meter)
+  next = @execute(op, functions, edit meter) else return :finished
+  @go_to(next)
+  none
 }
 
 // Returns the number of cells that the operation may have to go through.
@@ -135,6 +148,9 @@ fn Computation.go_to(edit self, next: Int) {
 // Returns the position of the operation to do next, or none if the computation has finished. Where
 // an operation makes two changes, only the first may need room.
 fn Computation.execute(edit self, op: Op, functions: [Function], edit meter: Meter) -> Int? {
+  claim meter.clock == old meter.clock and @owed == old @owed
+  claim if fails { identical(self, old self) and identical(meter, old meter) }
+
   match op {
     :constant(value) => @stack.replace(edit meter, 0, Slot.borrowed(value))
     :load(slot) => {

@@ -218,6 +218,11 @@ spec fn Meter.has_run_out(self, level: Int, wanted: Int) -> Bool {
   @steps_left(level) == 0 or @is_full(level, wanted)
 }
 
+// Whether some level has no steps left, or no room for `wanted` more cells.
+pub spec fn Meter.is_short(self, wanted: Int) -> Bool {
+  any i in 0..@depth() { @steps_left(i) == 0 or wanted > @room(i) }
+}
+
 // Returns the outermost level that has run out, when the innermost needs `wanted` more cells.
 pub fn Meter.shortage(self, wanted: Int) -> Shortage? {
   require @depth() > 0

@@ -4,7 +4,7 @@ import ./meter { Meter }
 import ./value { Value }
 
 // A value, and the cells that it's charged for here.
-pub data Slot { value: Value, cells: Int }
+pub data Slot { value: Value, cells: Int } where cells >= 1
 
 pub fn Slot.owned(take value: Value) -> Slot { Slot { cells: value.cells(), value } }
 

@@ -1,0 +1,97 @@
+// A proof that pauses change nothing in a computation. The command never calls this code.
+part of computation
+
+// How one try at an operation ended, and what it left.
+data Tried { ending: Ending, computation: Computation, meter: Meter, steps: Int }
+
+type Ending = went_on | stopped(Stop) | mistaken(Mistake) | stalled
+
+fn tried(take computation: Computation, functions: [Function], take meter: Meter) -> Tried {
+  before = meter.clock
+  ending: Ending = {
+    stop = computation.try_operation(functions, edit meter)
+    if stop is some(reason) { :stopped(reason) } else { :went_on }
+  } catch failure {
+    match failure {
+      Mistake(made) => :mistaken(made)
+      Stalled(_) => :stalled
+    }
+  }
+
+  Tried { ending, computation, steps: meter.clock - before, meter }
+}
+
+fn Computation.price(self, functions: [Function]) -> Int {
+  1 + @work(@instruction(functions).op) / cells_per_step
+}
+
+// What an operation does depends neither on the meter, nor on how much of it was paid for earlier.
+proof fn ends_alike(
+  fresh: Computation,
+  ahead: Computation,
+  functions: [Function],
+  one: Meter,
+  other: Meter,
+) {
+  require identical(fresh, Computation { ..ahead, owed: none })
+  require ahead.owed is none or fresh.instruction(functions).op is not :service(_, _)
+
+  claim if tried(ahead, functions, one) returns a and tried(fresh, functions, other) returns b {
+    if a.ending is not :stalled and b.ending is not :stalled {
+      identical(a.ending, b.ending) and identical(a.computation, b.computation)
+    }
+  } by {
+    cases fresh.instruction(functions).op
+  }
+}
+
+// Runs a computation twice. One run makes each try on a different meter, which may be in any state,
+// so it can be paused anywhere, and any number of times in one operation. The other runs on `whole`
+// for as long as that needs no pause. After each operation, they have the same variables, position,
+// answer or mistake, and have spent the same steps.
+pub fn slices_agree(
+  start: Computation,
+  functions: [Function],
+  slices: [Meter],
+  take whole: Meter,
+) -> ProofOnly<Bool> {
+  require not start.is_priced()
+
+  claim result
+
+  var sliced = copy start, unpaused = copy start
+  spec var lead = 0  // how many more steps the sliced run has spent
+  spec var agree = true
+  for slice in slices {
+    invariant agree and identical(unpaused, Computation { ..sliced, owed: none })
+
+    // Partway through an operation, the sliced run is ahead by just what it has paid so far.
+    invariant if sliced.owed is some(owed) {
+      unpaused.instruction(functions).op is not :service(_, _)
+        and lead == unpaused.price(functions) - owed
+    } else {
+      lead == 0
+    }
+
+    proof ends_alike(unpaused, sliced, functions, slice, whole)
+    got = tried(sliced, functions, slice)
+    spec lead += got.steps
+    if got.ending is not :stalled {
+      expected = tried(unpaused, functions, whole)
+      if expected.ending is :stalled { break }
+
+      spec lead -= expected.steps
+      spec agree = agree
+        and identical(got.ending, expected.ending)
+        and identical(got.computation, expected.computation)
+        and lead == 0
+      if got.ending is not :went_on { break }
+      unpaused = expected.computation
+      whole = expected.meter
+    }
+
+    sliced = got.computation
+  }
+
+  proof_only(agree)
+}
