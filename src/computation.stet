@@ -135,8 +135,16 @@ pub fn Computation.complete(
   @go_to(@frame.next + 1)
 }
 
+// Whether the two differ in nothing but their spare memory.
+pub spec fn Computation.stands_as(self, other: Computation) -> Bool {
+  identical(@stack.slots, other.stack.slots)
+    and identical(self, Computation { ..other, stack: @stack })
+}
+
 // Gives back memory that isn't charged for. Call this before another computation runs.
 pub fn Computation.trim(edit self) {
+  claim @stands_as(old self)
+
   if @stack.trim() { @callers.shrink_to_fit() }
 }
 

@@ -7,7 +7,7 @@ import idmap { IdMap }
 import ./code { Function, Service }
 import ./compiler
 import ./computation { Computation, callable }
-import ./meter { Allowance, Meter, Resource }
+import ./meter { Allowance, Meter, Resource, Shortage }
 import ./stack { Slot, Stalled }
 import ./value { Mistake, Value, cells_for_bytes, cells_per_step, mistake }
 
@@ -25,8 +25,9 @@ type Life = unfinished(Computation) | done(Value) | failed(Problem)
 
 pub type Task {
   life: Life,
-  seat: Int,         // whose program it belongs to
-  account: Account,  // This is out of date while the task is in the chain.
+  seat: Int,           // whose program it belongs to
+  account: Account,    // This is out of date while the task is in the chain.
+  level: Int? = none,  // its place in the chain
   children: Set<TaskId> = Set(),
   most_children: Int = 0,    // since the set was last rebuilt
   lacks: Resource = :steps,  // why it last paused
@@ -45,6 +46,9 @@ type Machine {
   meter: Meter = Meter.new(),
   seats: List<Seat> = [],
 }
+  claim @chain.size == @meter.depth()
+  // No task is in the chain twice, or is removed while it's there.
+  claim every level, id in @chain { @tasks.has(id) and @tasks.at(id).level == level }
 
 fn Life.cells(self) -> Int {
   task_cells + match self {
@@ -114,36 +118,112 @@ fn Machine.wake(edit self, id: TaskId, allowance: Allowance) -> Bool {
 }
 
 fn Machine.enter(edit self, id: TaskId, allowance: Allowance) {
-  @meter.enter(allowance, @tasks.at(id).account.cells)
+  edit task = @tasks.at(id)
+  if task.level is not none {
+    panic("a task has one owner, which isn't among its descendants")
+  }
+
+  task.level = @chain.size
+  @meter.enter(allowance, task.account.cells)
   @chain.push(id)
 }
 
 // Takes the last task off the chain and settles its account. Returns the rest of its allowance.
 fn Machine.leave(edit self) -> Allowance {
   usage = @meter.leave()
-  edit account = @running().account
-  account.steps += usage.steps
-  account.cells = usage.cells
-  account.peak_cells = max(account.peak_cells, usage.peak_cells)
-  @chain.pop()
+  edit task = @tasks.at(@chain.remove(@chain.size - 1))
+  task.level = none
+  task.account.steps += usage.steps
+  task.account.cells = usage.cells
+  task.account.peak_cells = max(task.account.peak_cells, usage.peak_cells)
   usage.rest
 }
 
 // Pauses the outermost task that has run out, along with everything that it's running.
 fn Machine.pause(edit self, wanted: Int) {
+  // Control goes to the owner of the task that the meter picks.
+  claim (old @meter).shortage(wanted) is some(shortage)
+    and @chain == (old @chain)[..shortage.level]
+    and every level in shortage.level..(old @chain).size {
+      @has_set_aside(old self, level, shortage.resource)
+    }
+
+  // Pausing prints nothing, and neither costs nor gains anyone a step.
+  claim identical(@seats, old @seats) and @meter.clock == old @meter.clock
+  claim every level in 0..@chain.size { @meter.steps_left(level) == (old @meter).steps_left(level) }
+
   shortage = @meter.shortage(wanted) else panic("a task only stalls when an allowance runs out")
   @running().wanted = wanted
   @running().computation().trim()
 
-  for depth in 1..@chain.size - shortage.level {
-    child = @running_id()
-    @running().lacks = shortage.resource
-    rest = @leave()
-    @running().interrupted = Interrupted { child, rest, depth }
+  paused = @chain[shortage.level]
+  @set_aside(shortage)
+  if not @chain.is_empty() { @complete_run(paused) }
+}
+
+// Takes the task that has run out off the chain, with those below it.
+fn Machine.set_aside(edit self, shortage: Shortage) {
+  require 0 <= shortage.level < @chain.size
+
+  claim @chain == (old @chain)[..shortage.level]
+  claim every level in shortage.level..(old @chain).size {
+    @has_set_aside(old self, level, shortage.resource)
   }
 
-  @running().lacks = shortage.resource
-  @return_to_owner()
+  claim identical(@seats, old @seats) and @meter.clock == old @meter.clock
+  claim @meter.agrees_with(old @meter, @chain.size)
+
+  var below: Interrupted? = none
+  spec before = self
+  for depth in 0..@chain.size - shortage.level {
+    invariant @chain == before.chain[..before.chain.size - depth]
+    invariant identical(@seats, before.seats) and @meter.clock == before.meter.clock
+    invariant @meter.agrees_with(before.meter, @chain.size)
+    invariant every id in @chain { identical(@tasks.get(id), before.tasks.get(id)) }
+    invariant before.is_run_of(below, @chain.size)
+    invariant every level in @chain.size..before.chain.size {
+      @has_set_aside(before, level, shortage.resource)
+    }
+
+    id = @running_id()
+    rest = @leave()
+    edit task = @tasks.at(id)
+    task.lacks = shortage.resource
+    task.interrupted = below
+    below = Interrupted { child: id, rest, depth: depth + 1 }
+  }
+}
+
+// Whether `run` would put the task at `level` back with just the allowance that it has left, or is
+// none if the chain ends above that level.
+spec fn Machine.is_run_of(self, run: Interrupted?, level: Int) -> Bool {
+  some(id) = @chain.get(level) else return run is none
+  run is some(saved)
+    and saved.child == id
+    and saved.rest.steps == @meter.steps_left(level)
+    and saved.rest.cells == @meter.held(level) + @meter.room(level)
+    and saved.depth == @chain.size - level
+}
+
+// Whether the task that was at `level` in `before` is paused as it stood, with all that it and its
+// descendants had used on its account.
+spec fn Machine.has_set_aside(self, before: Machine, level: Int, lacks: Resource) -> Bool {
+  before.chain.get(level) is some(id)
+    and before.tasks.get(id) is some(was)
+    and @tasks.get(id) is some(task)
+    and task.life.stands_as(was.life)
+    and task.lacks == lacks
+    and task.account.steps == was.account.steps + before.meter.spent(level)
+    and task.account.cells == before.meter.held(level)
+    and before.is_run_of(task.interrupted, level + 1)
+}
+
+spec fn Life.stands_as(self, other: Life) -> Bool {
+  if self is :unfinished(one) and other is :unfinished(two) {
+    one.stands_as(two)
+  } else {
+    identical(self, other)
+  }
 }
 
 // Ends the running task, and frees its stack and its descendants.
@@ -153,10 +233,7 @@ fn Machine.finish(edit self, take life: Life) {
   task.life = life
   for child in replace(edit task.children, Set()) { freed += @remove_tree(child) }
   if not @meter.hold(-freed) { panic("giving storage back needs no room") }
-  @return_to_owner()
-}
 
-fn Machine.return_to_owner(edit self) {
   child = @running_id()
   _ = @leave()
   if not @chain.is_empty() { @complete_run(child) }
@@ -168,6 +245,7 @@ fn Machine.remove_tree(edit self, root: TaskId) -> Int {
   var pending: List<TaskId> = [root], freed = 0
   while pending.pop() is some(id) {
     task = @tasks.remove(id) else panic("a task is removed along with its owner's link to it")
+    if task.level is not none { panic("a task's descendants are paused while it runs") }
     @record(id, task)
     freed += task.life.cells()
     for child in task.children { pending.push(child) }

@@ -83,7 +83,7 @@ pub spec fn Meter.room(self, level: Int) -> Int {
 }
 
 // Whether the outermost `count` levels stand as they did in `before`.
-spec fn Meter.agrees_with(self, before: Meter, count: Int) -> Bool {
+pub spec fn Meter.agrees_with(self, before: Meter, count: Int) -> Bool {
   every i in 0..count {
     @spent(i) == before.spent(i)
       and @steps_left(i) == before.steps_left(i)
