@@ -1,7 +1,7 @@
 // Runs a tree of tasks. A task is a computation together with its account, and its owner is the
 // task that started it. Only the last task in the chain takes steps: each of the others is in the
 // middle of a `run` of the next.
-part services, lesson
+part services, lesson, resuming
 
 import idmap { IdMap }
 import ./code { Function, Service }
@@ -105,6 +105,21 @@ fn Machine.work(edit self) {
 // Adds a task to the chain, with the descendants that it was running when it paused. Returns false
 // if it can't run: it has ended, or already holds more than it's allowed.
 fn Machine.wake(edit self, id: TaskId, allowance: Allowance) -> Bool {
+  require @tasks.at(id).level is none
+
+  claim (old @tasks).get(id) is some(task)
+    and result == (task.life is :unfinished(_) and task.account.cells <= allowance.cells)
+  claim identical(@seats, old @seats) and @meter.clock == old @meter.clock
+  claim @meter.agrees_with(old @meter, (old @chain).size) and (old @chain).is_prefix_of(@chain)
+  claim every other in old @chain { identical(@tasks.get(other), (old @tasks).get(other)) }
+  claim if result {
+    @is_granted((old @chain).size, id, allowance)
+      and every level in (old @chain).size..@chain.size { @has_taken_up(old self, level) }
+  } else {
+    @chain == old @chain
+  }
+
+  spec before = self
   edit task = @tasks.at(id)
   if task.life is not :unfinished(_) { return false }
   if task.account.cells > allowance.cells {
@@ -113,8 +128,57 @@ fn Machine.wake(edit self, id: TaskId, allowance: Allowance) -> Bool {
   }
 
   @enter(id, allowance)
-  while @running().interrupted.take() is some(run) { @enter(run.child, run.rest) }
+  while @running().interrupted.take() is some(run) {
+    invariant identical(@seats, before.seats) and @meter.clock == before.meter.clock
+    invariant @meter.agrees_with(before.meter, before.chain.size)
+      and before.chain.is_prefix_of(@chain)
+    invariant @is_granted(before.chain.size, id, allowance)
+    invariant every other: TaskId {
+      if not @chain[before.chain.size..].has(other) {
+        identical(@tasks.get(other), before.tasks.get(other))
+      }
+    }
+
+    invariant every other in before.chain { identical(@tasks.get(other), before.tasks.get(other)) }
+    invariant every level in before.chain.size..@chain.size - 1 { @has_taken_up(before, level) }
+    invariant @stands_at(before, @chain.size - 1)
+    invariant @tasks.get(@chain[@chain.size - 1]) is some(last)
+      and before.tasks.get(@chain[@chain.size - 1]) is some(was)
+      and identical(last.interrupted, was.interrupted)
+
+    @enter(run.child, run.rest)
+  }
+
   true
+}
+
+// Whether the task at `level` is `id`, and has just this allowance left.
+spec fn Machine.is_granted(self, level: Int, id: TaskId, allowance: Allowance) -> Bool {
+  @chain.get(level) == id
+    and @meter.steps_left(level) == allowance.steps
+    and @meter.held(level) + @meter.room(level) == allowance.cells
+}
+
+// Whether the task at `level` is in the chain as it stood in `before`.
+spec fn Machine.stands_at(self, before: Machine, level: Int) -> Bool {
+  @chain.get(level) is some(id)
+    and before.tasks.get(id) is some(was)
+    and @tasks.get(id) is some(task)
+    and identical(task.life, was.life)
+    and task.account.steps + @meter.spent(level) == was.account.steps
+    and @meter.held(level) == was.account.cells
+}
+
+// The same, and it's running whichever child it was running when it paused.
+spec fn Machine.has_taken_up(self, before: Machine, level: Int) -> Bool {
+  @stands_at(before, level)
+    and @chain.get(level) is some(id)
+    and before.tasks.get(id) is some(was)
+    and if was.interrupted is some(run) {
+      @is_granted(level + 1, run.child, run.rest)
+    } else {
+      level == @chain.size - 1
+    }
 }
 
 fn Machine.enter(edit self, id: TaskId, allowance: Allowance) {
@@ -197,11 +261,9 @@ fn Machine.set_aside(edit self, shortage: Shortage) {
 // Whether `run` would put the task at `level` back with just the allowance that it has left, or is
 // none if the chain ends above that level.
 spec fn Machine.is_run_of(self, run: Interrupted?, level: Int) -> Bool {
-  some(id) = @chain.get(level) else return run is none
+  if level == @chain.size { return run is none }
   run is some(saved)
-    and saved.child == id
-    and saved.rest.steps == @meter.steps_left(level)
-    and saved.rest.cells == @meter.held(level) + @meter.room(level)
+    and @is_granted(level, saved.child, saved.rest)
     and saved.depth == @chain.size - level
 }
 
