@@ -19,8 +19,8 @@ data Frame { function: Int, next: Int = 0, base: Int }
 pub type Computation {
   pub readonly stack: Stack,
   frame: Frame,
-  callers: List<Frame> = [],  // each is paid for by the slot of the function that it called
-  owed: Int? = none,          // none until the next operation has been priced
+  callers: List<Frame> = [],       // each is paid for by the slot of the function that it called
+  pub readonly owed: Int? = none,  // none until the next operation has been priced
 }
 
 // Why `advance` returned. The machine prices a service, has it paid for and completes it.
@@ -133,6 +133,10 @@ pub fn Computation.complete(
 ) {
   @stack.replace(edit meter, count, result, elsewhere)
   @go_to(@frame.next + 1)
+}
+
+pub spec fn Computation.differs_only_in_debt(self, other: Computation) -> Bool {
+  identical(self, Computation { ..other, owed: @owed })
 }
 
 // Whether the two differ in nothing but their spare memory.

@@ -72,6 +72,8 @@ fn Machine.running_id(self) -> TaskId { @chain[@chain.size - 1] }
 
 fn Machine.running(self) -> edit Task { @tasks.at(@running_id()) }
 
+spec fn Machine.outputs(self) -> [Text] { @seats.map(seat => seat.output) }
+
 // Runs the teacher's task, until it ends or the allowance runs out.
 fn Machine.run(edit self, allowance: Allowance) {
   _ = @wake(@teacher(), allowance)
@@ -116,7 +118,10 @@ fn Machine.wake(edit self, id: TaskId, allowance: Allowance) -> Bool {
     @is_granted((old @chain).size, id, allowance)
       and every level in (old @chain).size..@chain.size { @has_taken_up(old self, level) }
   } else {
-    @chain == old @chain
+    @chain == old @chain and (old @tasks).get(id) is some(was) and identical(@tasks.at(id), Task {
+      ..was,
+      lacks: if was.life is :unfinished(_) { :memory } else { was.lacks },
+    })
   }
 
   spec before = self
@@ -304,6 +309,10 @@ fn Machine.finish(edit self, take life: Life) {
 // Removes a task and its descendants, and returns the cells that this frees. What they printed
 // stays, and so does the charge for it.
 fn Machine.remove_tree(edit self, root: TaskId) -> Int {
+  claim @chain == old @chain and identical(@meter, old @meter)
+  claim every id in @chain { identical(@tasks.get(id), (old @tasks).get(id)) }
+  claim @outputs() == (old self).outputs()
+
   var pending: List<TaskId> = [root], freed = 0
   while pending.pop() is some(id) {
     task = @tasks.remove(id) else panic("a task is removed along with its owner's link to it")

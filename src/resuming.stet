@@ -43,3 +43,42 @@ spec fn Machine.stands_as(self, before: Machine, level: Int) -> Bool {
     and task.account.steps + @meter.spent(level) == was.account.steps + before.meter.spent(level)
     and @meter.held(level) == before.meter.held(level)
 }
+
+// Whether the two machines' running tasks are alike in all that's their own: their computation,
+// their children, their steps and their seat. They may have any ancestors, on any allowances.
+spec fn Machine.runs_the_same_as(self, other: Machine) -> Bool {
+  @chain.last() is some(id)
+    and other.chain.last() is some(other_id)
+    and @tasks.get(id) is some(one)
+    and other.tasks.get(other_id) is some(two)
+    and one.life.stands_as(two.life)
+    and one.account.steps + @meter.spent(@chain.size - 1)
+      == two.account.steps + other.meter.spent(other.chain.size - 1)
+    and one.seat == two.seat
+    and identical(one.children, two.children)
+    and identical(@seats, other.seats)
+    and identical(@functions, other.functions)
+    and every child in one.children {
+      child != id and child != other_id and identical(@tasks.get(child), other.tasks.get(child))
+    }
+}
+
+// No service's price or answer tells a task anything about its ancestors, its allowances or its
+// classmates, so it can't tell from them whether it has been paused.
+pub proof fn serves_alike(one: Machine, other: Machine, service: Service, arguments: [Value]) {
+  require one.runs_the_same_as(other)
+
+  claim if one.work_for(service, arguments) returns a
+      and other.work_for(service, arguments) returns b {
+    a == b
+  }
+
+  claim if one.finding(service, arguments) returns a
+      and other.finding(service, arguments) returns b {
+    identical(a, b)
+  }
+
+  claim if one.finding(service, arguments) fails made {
+    other.finding(service, arguments) fails same and made == same
+  }
+}

@@ -8,6 +8,46 @@ const work_per_variable = 4 * cells_per_step
 
 // Pays for the running task's next operation, which takes `count` arguments, and carries it out.
 fn Machine.serve(edit self, service: Service, count: Int) {
+  spec caller = (old self).running_id()
+  spec was = (old self).running()
+  spec before = was.computation()
+  spec given = before.stack.top_values(count)
+
+  // It's priced once, and its installments add up to that price.
+  claim @meter.clock - old @meter.clock + (@tasks.at(caller).computation().owed else 0)
+    == (before.owed else (1 + (old self).work_for(service, given) / cells_per_step))
+  claim if succeeds { @tasks.at(caller).computation().owed is none | some(0) }
+
+  // One that stalls has changed nothing but what it owes, and stalls only if an allowance ran out.
+  claim if fails Stalled(stalled) {
+    @meter.is_short(stalled.wanted)
+      and @meter.cells == old @meter.cells
+      and @chain == old @chain
+      and identical(@seats, old @seats)
+      and identical(@running(), Task { ..was, life: @running().life })
+      and @running().computation().differs_only_in_debt(before)
+      and every id: TaskId {
+        id == caller or identical(@tasks.get(id), (old @tasks).get(id))
+      }
+  }
+
+  // Only a `print` that goes through adds output: one line, in the caller's own seat.
+  claim @outputs()
+    == if succeeds and service == :print {
+      (old self).outputs().with_item_at(was.seat, (old @seats)[was.seat].output + line_of(given))
+    } else {
+      (old self).outputs()
+    }
+
+  // The answer to a question takes the place of its arguments, and is charged for in full.
+  claim if succeeds and service is not :print | :start | :run | :discard {
+    after = @tasks.at(caller).computation().stack
+    after.slots.last() is some(answer)
+      and after.slots == before.stack.slots[..before.stack.slots.size - count] + [answer]
+      and answer.cells == answer.value.cells()
+      and @meter.cells - old @meter.cells == after.cells - before.stack.cells
+  }
+
   if not @running().computation().is_priced() {
     work = @work_for(service, @running().computation().stack.top_values(count))
     @running().computation().set_price(work)
@@ -20,16 +60,24 @@ fn Machine.serve(edit self, service: Service, count: Int) {
     :start => @start(arguments)
     :run => @begin_run(arguments)
     :discard => @discard(@child(arguments[0]))
-    :my_steps => @reply(0, Slot.owned(:number(@running().account.steps + @meter.usage().steps)))
-    :status => @tell(@subject(arguments).status())
-    :answer => @tell(@subject(arguments).answer())
-    :problem => @tell(@subject(arguments).problem())
-    :steps => @tell(:number(@subject(arguments).account.steps))
-    :memory => @tell(:number(@subject(arguments).account.cells))
-    :line => @tell(@subject(arguments).line(@functions))
-    :variables => @tell(@subject(arguments).variables(@functions))
-    :name => @tell(Value.of_text(@pupil_seat(arguments).name))
-    :output => @tell(Value.of_text(@pupil_seat(arguments).output))
+    else => @tell(count, @finding(service, arguments))
+  }
+}
+
+// Answers a service that only asks a question.
+fn Machine.finding(self, service: Service, arguments: [Value]) -> Value {
+  match service {
+    :my_steps => :number(@running().account.steps + @meter.usage().steps)
+    :status => @subject(arguments).status()
+    :answer => @subject(arguments).answer()
+    :problem => @subject(arguments).problem()
+    :steps => :number(@subject(arguments).account.steps)
+    :memory => :number(@subject(arguments).account.cells)
+    :line => @subject(arguments).line(@functions)
+    :variables => @subject(arguments).variables(@functions)
+    :name => Value.of_text(@pupil_seat(arguments).name)
+    :output => Value.of_text(@pupil_seat(arguments).output)
+    :print | :start | :run | :discard => panic("`serve` carries these out")
   }
 }
 
@@ -87,7 +135,7 @@ fn Machine.subject(self, arguments: [Value]) -> read Task {
   @tasks.at(@child(arguments[0]))
 }
 
-fn Machine.tell(edit self, take finding: Value) { @reply(1, Slot.owned(finding)) }
+fn Machine.tell(edit self, count: Int, take finding: Value) { @reply(count, Slot.owned(finding)) }
 
 // The line is measured before it's built. It could be far larger than the caller's storage, since
 // one value can be passed many times over.
@@ -97,13 +145,17 @@ fn Machine.print(edit self, arguments: [Value]) {
   @reply(arguments.size, Slot.owned(:nothing), cells_for_bytes(bytes))
 
   seat = @running().seat
-  edit output = @seats[seat].output
+  @seats[seat].output.add(line_of(arguments))
+}
+
+fn line_of(arguments: [Value]) -> Text {
+  var line = ""
   for at, argument in arguments {
-    if at > 0 { output.add(" ") }
-    output.add(argument.display())
+    if at > 0 { line.add(" ") }
+    line.add(argument.display())
   }
 
-  output.add("\n")
+  line + "\n"
 }
 
 fn Machine.pupil_seat(self, arguments: [Value]) -> read Seat {
