@@ -71,6 +71,7 @@ pub fn Computation.slots_in_call(self) -> Int { @stack.slots.size - @frame.base 
 // Runs until there's a reason to stop. Fails with Stalled or a Mistake, at the operation concerned.
 // A finished computation has just its answer on the stack.
 pub fn Computation.advance(edit self, functions: [Function], edit meter: Meter) -> Stop {
+  claim meter.follows(old meter)
   claim meter.cells - old meter.cells == @stack.cells - old @stack.cells
 
   // It never stalls while every allowance would let it go on.

@@ -26,6 +26,13 @@ pub data TooLittleStorage { needed: Int }
 
 // Fails with a SyntaxError if the policy has one. A pupil's only fails that pupil's task.
 pub fn run_lesson(policy: Str, pupils: [Pupil], allowance: Allowance) -> Lesson {
+  // The whole lesson is never reported as using more than it was allowed.
+  claim if succeeds {
+    result.allowance == allowance
+      and result.teacher.account.steps <= allowance.steps
+      and result.teacher.account.peak_cells <= allowance.cells
+  }
+
   var machine = Machine.new(policy, pupils, allowance)
   needed = machine.tasks.at(machine.teacher()).account.cells
   if needed > allowance.cells { fail TooLittleStorage { needed } }
@@ -36,6 +43,14 @@ pub fn run_lesson(policy: Str, pupils: [Pupil], allowance: Allowance) -> Lesson 
 
 // The teacher has the last seat, and is charged for the pupils' tasks from the start.
 fn Machine.new(policy: Str, pupils: [Pupil], allowance: Allowance) -> Machine {
+  claim if succeeds {
+    result.seats.last() is some(seat)
+      and result.tasks.get(seat.task) is some(task)
+      and seat.result is none
+      and task.account.steps == 0
+      and task.account.peak_cells == task.account.cells
+  }
+
   parameters = policy_parameters.map(name => name[..])
   var machine = Machine { functions: compiler.compile(policy, 0, parameters) }
   var ids = List<TaskId>()
@@ -95,9 +110,20 @@ fn Machine.record(edit self, id: TaskId, task: Task) {
 }
 
 fn Machine.into_lesson(take self, allowance: Allowance) -> Lesson {
+  claim result.allowance == allowance
+  claim if (old @seats).last() is some(seat) and seat.result is none {
+    (old @tasks).get(seat.task) is some(task) and result.teacher.account == task.account
+  }
+
   _ = @remove_tree(@teacher())
   var outcomes = List<Outcome>()
-  for seat in take @seats {
+  spec seats = @seats
+  for at, seat in take @seats {
+    invariant outcomes.size == at
+    invariant every i in 0..at {
+      seats[i].result is some((_, spent)) and outcomes[i].account == spent
+    }
+
     (ending, account) = seat.result else panic("every task descends from the teacher")
     outcomes.push(Outcome { name: seat.name, output: seat.output, ending, account })
   }

@@ -76,8 +76,22 @@ spec fn Machine.outputs(self) -> [Text] { @seats.map(seat => seat.output) }
 
 // Runs the teacher's task, until it ends or the allowance runs out.
 fn Machine.run(edit self, allowance: Allowance) {
-  _ = @wake(@teacher(), allowance)
+  require @chain.is_empty()
+
+  // Every step that any task takes goes on the teacher's account, which keeps to the allowance.
+  claim @tasks.get((old self).teacher()) is some(task)
+    and (old @tasks).get((old self).teacher()) is some(was)
+    and task.account.steps - was.account.steps == @meter.clock - old @meter.clock
+    and task.account.steps - was.account.steps <= allowance.steps
+    and task.account.peak_cells <= max(was.account.peak_cells, allowance.cells)
+  claim @keeps_seat_of((old self).teacher(), old self)
+
+  if not @wake(@teacher(), allowance) { return }
+
+  spec woken = self
   while not @chain.is_empty() {
+    invariant @carries_on_from(woken)
+
     @work() catch failure {
       match failure {
         Stalled(stalled) => @pause(stalled.wanted)
@@ -90,8 +104,42 @@ fn Machine.run(edit self, allowance: Allowance) {
   }
 }
 
+// Whether the outermost task in `before` has been charged for every step since, and has kept to the
+// allowance that it had then. Once it has left the chain, all of that is on its account.
+spec fn Machine.carries_on_from(self, before: Machine) -> Bool {
+  steps = @meter.clock - before.meter.clock
+  spent = before.meter.spent(0) + steps
+  cells = before.meter.held(0) + before.meter.room(0)
+  before.chain.first() is some(id)
+    and before.tasks.get(id) is some(was)
+    and @tasks.get(id) is some(task)
+    and @keeps_seat_of(id, before)
+    and if @chain.is_empty() {
+      task.account.steps == was.account.steps + spent
+        and steps <= before.meter.steps_left(0)
+        and task.account.peak_cells <= max(was.account.peak_cells, cells)
+    } else {
+      @chain[0] == id
+        and task.account == was.account
+        and @meter.spent(0) == spent
+        and @meter.steps_left(0) == before.meter.steps_left(0) - steps
+        and @meter.held(0) + @meter.room(0) == cells
+    }
+}
+
+// Whether `id` still has the teacher's seat with no result in it, if it did in `before`.
+spec fn Machine.keeps_seat_of(self, id: TaskId, before: Machine) -> Bool {
+  if before.seats.last() is some(was) and was.task == id and was.result is none {
+    @seats.last() is some(seat) and seat.task == id and seat.result is none
+  } else {
+    true
+  }
+}
+
 // Runs the last task in the chain until it finishes or has been given one service.
 fn Machine.work(edit self) {
+  claim @carries_on_from(old self) and (succeeds or not @chain.is_empty())
+
   edit task = @tasks.at(@running_id())
 
   // A stalled operation isn't tried again until it will fit, since only one try was paid for.
@@ -217,6 +265,8 @@ fn Machine.pause(edit self, wanted: Int) {
       @has_set_aside(old self, level, shortage.resource)
     }
 
+  claim @carries_on_from(old self)
+
   // Pausing prints nothing, and neither costs nor gains anyone a step.
   claim identical(@seats, old @seats) and @meter.clock == old @meter.clock
   claim every level in 0..@chain.size { @meter.steps_left(level) == (old @meter).steps_left(level) }
@@ -240,7 +290,7 @@ fn Machine.set_aside(edit self, shortage: Shortage) {
   }
 
   claim identical(@seats, old @seats) and @meter.clock == old @meter.clock
-  claim @meter.agrees_with(old @meter, @chain.size)
+  claim @meter.agrees_with(old @meter, @chain.size) and @carries_on_from(old self)
 
   var below: Interrupted? = none
   spec before = self
@@ -249,6 +299,7 @@ fn Machine.set_aside(edit self, shortage: Shortage) {
     invariant identical(@seats, before.seats) and @meter.clock == before.meter.clock
     invariant @meter.agrees_with(before.meter, @chain.size)
     invariant every id in @chain { identical(@tasks.get(id), before.tasks.get(id)) }
+    invariant @carries_on_from(before)
     invariant before.is_run_of(below, @chain.size)
     invariant every level in @chain.size..before.chain.size {
       @has_set_aside(before, level, shortage.resource)
@@ -295,10 +346,21 @@ spec fn Life.stands_as(self, other: Life) -> Bool {
 
 // Ends the running task, and frees its stack and its descendants.
 fn Machine.finish(edit self, take life: Life) {
+  claim @carries_on_from(old self)
+
   edit task = @running()
   var freed = task.life.cells() - life.cells()
   task.life = life
-  for child in replace(edit task.children, Set()) { freed += @remove_tree(child) }
+  children = replace(edit task.children, Set())
+  spec before = self
+  for child in children {
+    invariant @chain == before.chain and identical(@meter, before.meter)
+    invariant every id in @chain { identical(@tasks.get(id), before.tasks.get(id)) }
+    invariant @keeps_seat_of(@chain[0], before)
+
+    freed += @remove_tree(child)
+  }
+
   if not @meter.hold(-freed) { panic("giving storage back needs no room") }
 
   child = @running_id()
@@ -311,10 +373,16 @@ fn Machine.finish(edit self, take life: Life) {
 fn Machine.remove_tree(edit self, root: TaskId) -> Int {
   claim @chain == old @chain and identical(@meter, old @meter)
   claim every id in @chain { identical(@tasks.get(id), (old @tasks).get(id)) }
-  claim @outputs() == (old self).outputs()
+  claim @outputs() == (old self).outputs() and @records_truly(old self)
 
+  spec before = self
   var pending: List<TaskId> = [root], freed = 0
   while pending.pop() is some(id) {
+    invariant @records_truly(before)
+    invariant every other: TaskId {
+      not @tasks.has(other) or identical(@tasks.get(other), before.tasks.get(other))
+    }
+
     task = @tasks.remove(id) else panic("a task is removed along with its owner's link to it")
     if task.level is not none { panic("a task's descendants are paused while it runs") }
     @record(id, task)
@@ -323,4 +391,17 @@ fn Machine.remove_tree(edit self, root: TaskId) -> Int {
   }
 
   freed
+}
+
+// Whether each seat stands as in `before`, or else has the account of its task, which wasn't
+// running.
+spec fn Machine.records_truly(self, before: Machine) -> Bool {
+  @seats.size == before.seats.size and every at, seat in @seats {
+    seat.task == before.seats[at].task
+      and (identical(seat.result, before.seats[at].result)
+        or (before.tasks.get(seat.task) is some(task)
+          and task.level is none
+          and seat.result is some((_, account))
+          and account == task.account))
+  }
 }

@@ -37,6 +37,10 @@ pub type Meter {
   // Nobody in the chain is ever over their allowance.
   claim every level in @levels { @clock - level.entered_at <= level.allowance.steps }
   claim every level in @levels { @cells - level.cells_outside <= level.allowance.cells }
+  claim every level in @levels {
+    level.peak - level.cells_outside <= level.allowance.cells and level.peak <= level.ceiling
+  }
+  claim if @levels.last() is some(level) { @cells <= level.peak }
   // A level's deadline and ceiling are the tightest of its own and its ancestors'.
   claim every level in @levels { @clock <= level.deadline and @cells <= level.ceiling }
   claim every i in 0..@levels.size {
@@ -92,6 +96,17 @@ pub spec fn Meter.agrees_with(self, before: Meter, count: Int) -> Bool {
   }
 }
 
+// Whether the same levels are open as in `before`, on the same allowances, and each has been
+// charged for every step and cell since.
+pub spec fn Meter.follows(self, before: Meter) -> Bool {
+  @depth() == before.depth() and @clock >= before.clock and every i in 0..@depth() {
+    @spent(i) == before.spent(i) + @clock - before.clock
+      and @steps_left(i) == before.steps_left(i) - (@clock - before.clock)
+      and @held(i) == before.held(i) + @cells - before.cells
+      and @room(i) == before.room(i) - (@cells - before.cells)
+  }
+}
+
 // Opens a level for a computation that already holds `held` of the counted cells.
 pub fn Meter.enter(edit self, allowance: Allowance, held: Int) {
   require 0 <= held <= allowance.cells
@@ -126,6 +141,7 @@ pub fn Meter.usage(self) -> Usage {
   claim result.steps == @spent(@depth() - 1) and result.cells == @held(@depth() - 1)
   claim result.rest.steps == @steps_left(@depth() - 1)
   claim result.rest.cells == @held(@depth() - 1) + @room(@depth() - 1)
+  claim result.cells <= result.peak_cells <= result.rest.cells
 
   level = @levels[@levels.size - 1]
   steps = @clock - level.entered_at

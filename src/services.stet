@@ -13,6 +13,8 @@ fn Machine.serve(edit self, service: Service, count: Int) {
   spec before = was.computation()
   spec given = before.stack.top_values(count)
 
+  claim @carries_on_from(old self) and not @chain.is_empty()
+
   // It's priced once, and its installments add up to that price.
   claim @meter.clock - old @meter.clock + (@tasks.at(caller).computation().owed else 0)
     == (before.owed else (1 + (old self).work_for(service, given) / cells_per_step))

@@ -28,15 +28,16 @@ fn Computation.price(self, functions: [Function]) -> Int {
 // What an operation does depends neither on the meter, nor on how much of it was paid for earlier.
 proof fn ends_alike(
   fresh: Computation,
-  ahead: Computation,
+  owed: Int?,
   functions: [Function],
   one: Meter,
   other: Meter,
 ) {
-  require identical(fresh, Computation { ..ahead, owed: none })
-  require ahead.owed is none or fresh.instruction(functions).op is not :service(_, _)
+  require fresh.owed is none
+  require owed is none or fresh.instruction(functions).op is not :service(_, _)
 
-  claim if tried(ahead, functions, one) returns a and tried(fresh, functions, other) returns b {
+  claim if tried(Computation { ..fresh, owed }, functions, one) returns a
+      and tried(fresh, functions, other) returns b {
     if a.ending is not :stalled and b.ending is not :stalled {
       identical(a.ending, b.ending) and identical(a.computation, b.computation)
     }
@@ -73,7 +74,7 @@ pub fn slices_agree(
       lead == 0
     }
 
-    proof ends_alike(unpaused, sliced, functions, slice, whole)
+    proof ends_alike(unpaused, sliced.owed, functions, slice, whole)
     got = tried(sliced, functions, slice)
     spec lead += got.steps
     if got.ending is not :stalled {
