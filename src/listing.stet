@@ -14,8 +14,15 @@ pub data Binding { name: Value, value: Value }
 
 // Returns a `[name, value]` pair for each variable of a task whose stack takes `held` cells.
 pub fn pairs(bindings: [Binding], held: Int) -> Value {
+  require held >= 0
+
+  // However large the names and values are, the owner can afford the list.
+  claim result.cells() <= 2 + 8 * bindings.size + 2 * held + 1000
+
   var room = 2 * held + slack_cells, listed = List<Value>()
-  for binding in bindings {
+  for at, binding in bindings {
+    invariant room >= 0 and listed.sum(pair => pair.cells()) + room <= 8 * at + 2 * held + 1000
+
     name = admit(binding.name, edit room)
     value = admit(binding.value, edit room)
     listed.push(Value.of_list([name, value]))
@@ -25,6 +32,8 @@ pub fn pairs(bindings: [Binding], held: Int) -> Value {
 }
 
 fn admit(value: Value, edit room: Int) -> Value {
+  claim if value.cells() <= old room { identical(result, value) }
+
   if value.cells() <= small_cells { return value }
   if value.cells() > room { return Value.of_text("<large>") }
   room -= value.cells()

@@ -15,6 +15,9 @@ pub fn render(lesson: Lesson, max_bytes: Size) -> Text {
 
 // Pupils name their own files, so a name that could pass for anything else is put in quotes.
 fn label(name: Str) -> Text {
+  claim result != "Pupil" and not result.is_empty() and result[0] != '(' and result[0] != ' '
+  claim result == name or result[0] == '"'
+
   if is_plain(name) { return name }
 
   var text = "\""
@@ -93,12 +96,29 @@ fn result_of(outcome: Outcome) -> Str {
 
 // The whole lesson's row is the teacher's account, so it includes every pupil's.
 fn spending(lesson: Lesson) -> Text {
+  unicode.format_table(spending_rows(lesson), [:left, :left, :right, :right])
+}
+
+fn spending_rows(lesson: Lesson) -> List<List<Text>> {
+  // Each pupil has one row, with their own numbers.
+  claim result.size == lesson.pupils.size + 3
+  claim every at, pupil in lesson.pupils {
+    result[at + 1].size == 4
+      and result[at + 1][2] == pupil.account.steps.with_commas()
+      and result[at + 1][3] == pupil.account.peak_cells.with_commas()
+  }
+
+  // No pupil's row is named like one of the table's own.
+  claim every at in 1..=lesson.pupils.size {
+    every own in [0, result.size - 2, result.size - 1] { result[at][0] != result[own][0] }
+  }
+
   var rows: List<List<Text>> = [["Pupil", "Result", "Steps", "Peak cells"]]
   for pupil in lesson.pupils { rows.push(row(label(pupil.name), pupil)) }
   rows.push(row("(whole lesson)", lesson.teacher))
   allowed = lesson.allowance
   rows.push(["(allowed)", "", allowed.steps.with_commas(), allowed.cells.with_commas()])
-  unicode.format_table(rows, [:left, :left, :right, :right])
+  rows
 }
 
 fn row(name: Str, outcome: Outcome) -> List<Text> {

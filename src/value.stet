@@ -31,6 +31,8 @@ pub fn cells_for_bytes(count: Size) -> Int { count.ceil_div(bytes_per_cell) }
 pub fn Value.of_text(take text: Text) -> Value { :text(Frozen.of(text)) }
 
 pub fn Value.of_list(values: [Value]) -> Value {
+  claim result.cells() == 2 + values.sum(value => value.cells())
+
   var items = Items { values: Sequence.new(), cells: header_cells }
   for value in values { items.push(value) }
   :list(Frozen.of(items))
