@@ -119,7 +119,6 @@ fn Machine.into_lesson(take self, allowance: Allowance) -> Lesson {
   var outcomes = List<Outcome>()
   spec seats = @seats
   for at, seat in take @seats {
-    invariant outcomes.size == at
     invariant every i in 0..at {
       seats[i].result is some((_, spent)) and outcomes[i].account == spent
     }

@@ -182,17 +182,12 @@ fn Machine.wake(edit self, id: TaskId, allowance: Allowance) -> Bool {
 
   @enter(id, allowance)
   while @running().interrupted.take() is some(run) {
-    invariant identical(@seats, before.seats) and @meter.clock == before.meter.clock
-    invariant @meter.agrees_with(before.meter, before.chain.size)
-      and before.chain.is_prefix_of(@chain)
-    invariant @is_granted(before.chain.size, id, allowance)
     invariant every other: TaskId {
       if not @chain[before.chain.size..].has(other) {
         identical(@tasks.get(other), before.tasks.get(other))
       }
     }
 
-    invariant every other in before.chain { identical(@tasks.get(other), before.tasks.get(other)) }
     invariant every level in before.chain.size..@chain.size - 1 { @has_taken_up(before, level) }
     invariant @stands_at(before, @chain.size - 1)
     invariant @tasks.get(@chain[@chain.size - 1]) is some(last)
@@ -296,10 +291,8 @@ fn Machine.set_aside(edit self, shortage: Shortage) {
   spec before = self
   for depth in 0..@chain.size - shortage.level {
     invariant @chain == before.chain[..before.chain.size - depth]
-    invariant identical(@seats, before.seats) and @meter.clock == before.meter.clock
     invariant @meter.agrees_with(before.meter, @chain.size)
     invariant every id in @chain { identical(@tasks.get(id), before.tasks.get(id)) }
-    invariant @carries_on_from(before)
     invariant before.is_run_of(below, @chain.size)
     invariant every level in @chain.size..before.chain.size {
       @has_set_aside(before, level, shortage.resource)
@@ -354,7 +347,6 @@ fn Machine.finish(edit self, take life: Life) {
   children = replace(edit task.children, Set())
   spec before = self
   for child in children {
-    invariant @chain == before.chain and identical(@meter, before.meter)
     invariant every id in @chain { identical(@tasks.get(id), before.tasks.get(id)) }
     invariant @keeps_seat_of(@chain[0], before)
 
