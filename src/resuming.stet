@@ -17,7 +17,6 @@ pub fn resumes_as_it_stood(
   if machine.tasks.at(paused).life is not :unfinished(_) { panic("an ended task leaves the chain") }
 
   machine.pause(wanted)
-  spec aside = machine
   if not machine.wake(paused, allowance) {
     return proof_only(before.meter.held(shortage.level) > allowance.cells)
   }
@@ -35,6 +34,7 @@ pub fn resumes_as_it_stood(
   )
 }
 
+// Whether the task at `level` has the variables, steps and storage that it had in `before`.
 spec fn Machine.stands_as(self, before: Machine, level: Int) -> Bool {
   @chain.get(level) is some(id)
     and before.tasks.get(id) is some(was)
@@ -63,8 +63,8 @@ spec fn Machine.runs_the_same_as(self, other: Machine) -> Bool {
     }
 }
 
-// No service's price or answer tells a task anything about its ancestors, its allowances or its
-// classmates, so it can't tell from them whether it has been paused.
+// No service's price or answer tells a task anything about its ancestors, its allowances or any
+// task but its children, so it can't tell from them whether it has been paused.
 pub proof fn serves_alike(one: Machine, other: Machine, service: Service, arguments: [Value]) {
   require one.runs_the_same_as(other)
 
