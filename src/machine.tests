@@ -185,6 +185,11 @@ test "each pupil has their own output, which includes their children's" {
   expect result.pupils[0].ending == :done(:number(7)) and result.pupils[1].account.steps == 200
 }
 
+test "a huge name in a pupil's syntax error doesn't cost the policy that asks about it" {
+  result = lesson(`print(len(problem(pupils[0])))`, ["x".repeat(900_000) + " = 1"])
+  expect result.teacher.transcript() == "200\n"
+}
+
 test "a lesson that runs out still accounts for its pupils" {
   result =
     lesson(`run(pupils[0], 999, 99)`, [`while true {}`, ""], Allowance { steps: 100, cells: 999 })

@@ -11,6 +11,7 @@ fn idle(a) {}
 fn hold($(many 20000 'a&')) { while true {} }
 fn nest(n) { if n > 0 { run(start(nest, n - 1), 999999999, 999999999) }; while true {} }
 fn give(a) { return a }
+fn show(a) { return text(a) }
 let words = "é"
 for i in 0..21 { words = words + words }
 let same = words + ""
@@ -23,8 +24,9 @@ let deep = start(nest, 20000)
 run(deep, 600000, 9999999)
 let done = start(give, items)
 run(done, 9, 9999999)
+let full = start(show, items)
 run(pupils[0], 9999999, 9999999)
-print("ready")
+if run(full, 99999, 100100) == "needs memory" { print("ready") }
 END
 
 echo 'let s = "x"; for i in 0..22 { s = s + s }; print(s)' > pupil.gil
@@ -35,7 +37,7 @@ while read -r statement; do
   code=0
   timeout 20 "$PROGRAM" pupil.gil --policy policy --steps 3500000 --memory 20000000 --show 6 \
     > report 2> errors || code=$?
-  if [ "$code" != 1 ] || ! grep -qx '| ready' report || ! grep -q '^out of steps at line 19' report
+  if [ "$code" != 1 ] || ! grep -qx '| ready' report || ! grep -q '^out of steps at line 21' report
   then
     echo "expected '$statement' to run out of steps in time, but the exit code was $code:"
     cat report errors
@@ -66,6 +68,7 @@ idle(items)
 discard(start(idle, items))
 run(deep, 0, 9999999)
 run(wide, 1, 9999999)
+run(full, 9, 100100)
 variables(wide)
 line(wide); memory(deep); steps(deep); status(deep); problem(deep)
 answer(done)
