@@ -105,6 +105,7 @@ fn Machine.run(edit self, allowance: Allowance) {
 // Runs the last task in the chain until it finishes or has been given one service.
 fn Machine.work(edit self) {
   claim @carries_on_from(old self) and (succeeds or not @chain.is_empty())
+  claim if fails Stalled(stalled) { @meter.is_short(stalled.wanted) }
 
   edit task = @tasks.at(@running_id())
 
@@ -190,6 +191,8 @@ fn Machine.leave(edit self) -> Allowance {
 
 // Pauses the outermost task that has run out, along with everything that it's running.
 fn Machine.pause(edit self, wanted: Int) {
+  proved require @meter.is_short(wanted)
+
   // Control goes to the owner of the task that the meter picks.
   claim (old @meter).shortage(wanted) is some(shortage)
     and @chain == (old @chain)[..shortage.level]
