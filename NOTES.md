@@ -4,6 +4,7 @@
 - **Should the language's words and messages be in Indonesian?** The spec doesn't say. They are in English, as in the languages that pupils go on to. Texts and comments may be in any language.
 - **Is storage set aside for a child, or only capped?** It is capped, like steps. An owner that promises its children more than it has can run out itself, and that goes for the teacher too.
 - **Whose storage has run out when one large value would pass several limits?** The one with the least room left, and the outermost of those if they tie. Otherwise a pupil could end the lesson by asking for one enormous list.
+- **Should an owner always see all of a paused task's variables?** Not if that would break rule 1. A small task can refer to one large value thousands of times, so `variables` shows what it has no room for as `"<large>"`. Charging each argument in full instead would make ordinary calls costly.
 
 ## Rules that must always hold
 1. One pupil's program can't spoil the lesson for the others, whether it loops forever, hoards storage, prints without end or makes no sense.
