@@ -7,7 +7,6 @@ set -e
 many() { seq "$1" | sed "s/.*/$2/" | paste -sd, -; }
 
 cat > setup <<END
-fn idle(a) {}
 fn hold($(many 20000 'a&')) { while true {} }
 fn nest(n) { if n > 0 { run(start(nest, n - 1), 999999999, 999999999) }; while true {} }
 fn give(a) { return a }
@@ -31,13 +30,14 @@ END
 
 echo 'let s = "x"; for i in 0..22 { s = s + s }; print(s)' > pupil.gil
 
-# Setting up takes all but about a million of the steps.
+# Setting up takes all but about a million of the steps. They can run out inside `idle`, so that
+# shares the loop's line.
 while read -r statement; do
-  { cat setup; echo "while true { $statement }"; } > policy
+  { cat setup; echo "while true { $statement }; fn idle(a) {}"; } > policy
   code=0
   timeout 20 "$PROGRAM" pupil.gil --policy policy --steps 3500000 --memory 20000000 --show 6 \
     > report 2> errors || code=$?
-  if [ "$code" != 1 ] || ! grep -qx '| ready' report || ! grep -q '^out of steps at line 21' report
+  if [ "$code" != 1 ] || ! grep -qx '| ready' report || ! grep -q '^out of steps at line 20' report
   then
     echo "expected '$statement' to run out of steps in time, but the exit code was $code:"
     cat report errors
