@@ -243,3 +243,16 @@ test "whoever wakes nested tasks pays for their depth" {
     `
   expect transcript(source) == "400\n"
 }
+
+// The storage that an outcome's answer still takes.
+fn Outcome.answer_cells(self) -> Int {
+  if @ending is :done(answer) { answer.cells() } else { 0 }
+}
+
+test "the answers of discarded pupils don't pile up beyond the lesson's storage" {
+  source = `let a = [0]; for i in 0..14 { a = [a, a] }; return a`
+  policy = `for pupil in pupils { run(pupil, 999, 199_000); discard(pupil) }`
+  result = lesson(policy, List.filled(9, source[..]), Allowance { steps: 9999, cells: 200_000 })
+  expect result.pupils.all(pupil => pupil.ending is :done(_))
+  expect result.pupils.sum(pupil => pupil.answer_cells()) <= 200_000
+}

@@ -35,6 +35,12 @@ alone chatter 'out of memory'
 { printf 'let s = "x"; for i in 0..20 { s = s + s }; print('; repeat 's,' 2000; echo ')'; } > wide.gil
 alone wide 'out of memory'
 
+# An answer that doubles is far larger than the steps that made it, and only its start is shown.
+echo 'let a = [0]; for i in 0..36 { a = [a, a] }; return a' > doubled.gil
+timeout 5 "$PROGRAM" doubled.gil --steps 1000 --memory 1000000000000 --show 42 > report || true
+expect_row doubled done
+grep -Eq '^done, with the answer \[{37}0\], \[\.\.\. ' report
+
 # One pupil does their exercise among forty endless loops and all of the above.
 for n in $(seq 40); do echo 'while true {}' > "loop$n.gil"; done
 echo 'let sum = 0; for i in 0..100001 { sum = sum + i }; print(sum)' > ani.gil
