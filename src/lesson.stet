@@ -7,6 +7,9 @@ const policy_parameters: List<Text> = ["pupils", "lesson_steps", "lesson_memory"
 // A problem's message isn't charged for by its size, so a huge name in it is cut short.
 const max_message_bytes = 200
 
+// How much of each output and answer is shown, unless the teacher asks for another amount.
+pub const default_show = 10_000
+
 pub type Source = text(Text) | unreadable(reason: Text)
 
 pub data Pupil { name: Text, source: Source }
@@ -25,7 +28,12 @@ type Seat { name: Text, task: TaskId, output: Text = "", result: (Ending, Accoun
 pub data TooLittleStorage { needed: Int }
 
 // Fails with a SyntaxError if the policy has one. A pupil's only fails that pupil's task.
-pub fn run_lesson(policy: Str, pupils: [Pupil], allowance: Allowance) -> Lesson {
+pub fn run_lesson(
+  policy: Str,
+  pupils: [Pupil],
+  allowance: Allowance,
+  max_answer_bytes: Size = default_show,
+) -> Lesson {
   // The whole lesson is never reported as using more than it was allowed.
   claim if succeeds {
     result.allowance == allowance
@@ -33,7 +41,7 @@ pub fn run_lesson(policy: Str, pupils: [Pupil], allowance: Allowance) -> Lesson 
       and result.teacher.account.peak_cells <= allowance.cells
   }
 
-  var machine = Machine.new(policy, pupils, allowance)
+  var machine = Machine.new(policy, pupils, allowance, max_answer_bytes)
   needed = machine.tasks.at(machine.teacher()).account.cells
   if needed > allowance.cells { fail TooLittleStorage { needed } }
 
@@ -42,7 +50,12 @@ pub fn run_lesson(policy: Str, pupils: [Pupil], allowance: Allowance) -> Lesson 
 }
 
 // The teacher has the last seat, and is charged for the pupils' tasks from the start.
-fn Machine.new(policy: Str, pupils: [Pupil], allowance: Allowance) -> Machine {
+fn Machine.new(
+  policy: Str,
+  pupils: [Pupil],
+  allowance: Allowance,
+  max_answer_bytes: Size = default_show,
+) -> Machine {
   claim if succeeds {
     result.seats.last() is some(seat)
       and result.tasks.get(seat.task) is some(task)
@@ -52,7 +65,7 @@ fn Machine.new(policy: Str, pupils: [Pupil], allowance: Allowance) -> Machine {
   }
 
   parameters = policy_parameters.map(name => name[..])
-  var machine = Machine { functions: compiler.compile(policy, 0, parameters) }
+  var machine = Machine { functions: compiler.compile(policy, 0, parameters), max_answer_bytes }
   var ids = List<TaskId>()
   for pupil in pupils {
     life = machine.load(pupil.source)
@@ -98,6 +111,11 @@ fn Machine.teacher(self) -> TaskId { @seats[@seats.size - 1].task }
 
 // Keeps what the report needs of a task that's being removed, if it's a whole program.
 fn Machine.record(edit self, id: TaskId, task: Task) {
+  // Nobody is charged for what's kept, so it has to be small however large the answer was.
+  claim if @seats[task.seat].task == id and @seats[task.seat].result is some((:done(answer), _)) {
+    answer.written().size <= @max_answer_bytes
+  }
+
   if @seats[task.seat].task != id { return }
 
   ending: Ending = match task.life {

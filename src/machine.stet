@@ -41,6 +41,7 @@ data Interrupted { child: TaskId, rest: Allowance, depth: Int }
 
 type Machine {
   functions: List<Function>,
+  max_answer_bytes: Size,  // how much of a whole program's answer is kept for the report
   tasks: IdMap<Task> = IdMap.new(),
   chain: List<TaskId> = [],  // one for each of the meter's levels
   meter: Meter = Meter.new(),

@@ -5,7 +5,7 @@ import cli
 import io
 import system
 import ./lexer { SyntaxError }
-import ./machine { Pupil, TooLittleStorage }
+import ./machine { Pupil, TooLittleStorage, default_show }
 import ./meter { Allowance }
 import ./report
 import ./roll { Roll }
@@ -23,7 +23,7 @@ data Options {
   policy: cli.File?,          // the program that gives out turns (default: equal shares)
   steps: Size = 100_000_000,  // the whole lesson's allowance of steps
   memory: Cells = 4_000_000,  // the whole lesson's allowance of storage, in cells
-  show: Size = 10_000,        // how much of each output and answer to show
+  show: Size = default_show,  // how much of each output and answer to show
 }
 
 Options is cli.Cli {
@@ -57,7 +57,7 @@ fn main() -> u8 {
   if pupils.is_empty() { return report_error(2, "found no pupil's .gil file") }
 
   allowance = Allowance { steps: options.steps, cells: options.memory }
-  lesson = machine.run_lesson(policy, pupils, allowance) catch e {
+  lesson = machine.run_lesson(policy, pupils, allowance, options.show) catch e {
     return report_error(2, match e {
       SyntaxError(error) => "line {error.line} of the policy: {error.message}"
       TooLittleStorage(storage) => "this class needs --memory {storage.needed} or more to start"
