@@ -14,7 +14,8 @@ pub type Source = text(Text) | unreadable(reason: Text)
 
 pub data Pupil { name: Text, source: Source }
 
-pub type Ending = done(Value) | failed(Problem) | unfinished(lacks: Resource, line: Int)
+// A program that returned `nothing` has no answer.
+pub type Ending = done(answer: Excerpt?) | failed(Problem) | unfinished(lacks: Resource, line: Int)
 
 // How one program fared. Its output and account include those of all the tasks that it started.
 pub data Outcome { name: Text, output: Text, ending: Ending, account: Account }
@@ -112,15 +113,16 @@ fn Machine.teacher(self) -> TaskId { @seats[@seats.size - 1].task }
 // Keeps what the report needs of a task that's being removed, if it's a whole program.
 fn Machine.record(edit self, id: TaskId, task: Task) {
   // Nobody is charged for what's kept, so it has to be small however large the answer was.
-  claim if @seats[task.seat].task == id and @seats[task.seat].result is some((:done(answer), _)) {
-    answer.written().size <= @max_answer_bytes
+  claim if @seats[task.seat].task == id and @seats[task.seat].result is some((:done(kept), _)) {
+    (kept?.text.size else 0) <= @max_answer_bytes
   }
 
   if @seats[task.seat].task != id { return }
 
   ending: Ending = match task.life {
     :unfinished(computation) => :unfinished(task.lacks, computation.line(@functions))
-    :done(answer) => :done(answer)
+    :done(:nothing) => :done(none)
+    :done(answer) => :done(answer.excerpt(@max_answer_bytes))
     :failed(problem) => :failed(problem)
   }
 

@@ -9,7 +9,7 @@ import ./compiler
 import ./computation { Computation, callable }
 import ./meter { Allowance, Meter, Resource, Shortage }
 import ./stack { Slot, Stalled }
-import ./value { Mistake, Value, cells_for_bytes, cells_per_step, mistake }
+import ./value { Excerpt, Mistake, Value, cells_for_bytes, cells_per_step, mistake }
 
 // What a task takes apart from its values, so that idle children aren't free.
 const task_cells = 32

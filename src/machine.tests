@@ -182,7 +182,8 @@ test "each pupil has their own output, which includes their children's" {
     `
   expect result.pupils.map(pupil => pupil.transcript())
     == ["a\nchild\n", "b\nneeds steps", "expected a value, but found the end of the file"]
-  expect result.pupils[0].ending == :done(:number(7)) and result.pupils[1].account.steps == 200
+  expect result.pupils[0].ending == :done(Excerpt { text: "7", is_cut: false })
+  expect result.pupils[1].account.steps == 200
 }
 
 test "a huge name in a pupil's syntax error doesn't cost the policy that asks about it" {
@@ -246,7 +247,7 @@ test "whoever wakes nested tasks pays for their depth" {
 
 // The storage that an outcome's answer still takes.
 fn Outcome.answer_cells(self) -> Int {
-  if @ending is :done(answer) { answer.cells() } else { 0 }
+  if @ending is :done(some(answer)) { Value.of_text(answer.text).cells() } else { 0 }
 }
 
 test "the answers of discarded pupils don't pile up beyond the lesson's storage" {

@@ -2,6 +2,7 @@
 import server/scenarios { CommandResult, run_command, start_command, write_file }
 import ./machine { Lesson }
 import ./samples
+import ./value { Excerpt }
 
 fn with_class(scene: fn()) {
   scenarios.run(
@@ -203,7 +204,7 @@ test "under the default policy, classmates can't change how a pupil fares" (
   size = classmates.size + 1
   allowance = Allowance { steps: 250 * size + steps, cells: 100 + 60 * size + cells }
   lesson = machine.run_lesson(default_policy, unruly + [pupil], allowance)
-  expect lesson.teacher.ending == :done(:nothing)
+  expect lesson.teacher.ending == :done(none)
   expect lesson.pupils.last()
     == machine.run_lesson(default_policy, quiet + [pupil], allowance).pupils.last()
   expect lesson.pupils.sum(each_pupil => each_pupil.account.steps) < lesson.teacher.account.steps
@@ -225,7 +226,7 @@ test "no classmate stops any of our policies, or changes how the next pupil fare
   calm = lesson_for_two(policy, Pupil { name: "quiet", source: :text("") })
   for mate in Troublemaker.all {
     lesson = lesson_for_two(policy, mate.pupil())
-    expect lesson.teacher.ending == :done(:nothing) and lesson.pupils[1] == calm.pupils[1]
+    expect lesson.teacher.ending == :done(none) and lesson.pupils[1] == calm.pupils[1]
 
     // What the policy says of the pupil is still there, and early enough for the report to show it.
     expect lesson.teacher.output.lines().last() == calm.teacher.output.lines().last()
@@ -247,5 +248,5 @@ test "the example class, under the example policy" {
     `budi.gil is stuck at line 5 with [["n", 10]]`,
   ]
   expect lesson.pupils[0].output == "Bilangan prima: [2, 3, 5, 7, 11, 13, 17, 19, 23, 29]\n"
-  expect lesson.pupils[2].ending == :done(:number(300))
+  expect lesson.pupils[2].ending == :done(Excerpt { text: "300", is_cut: false })
 }

@@ -4,11 +4,11 @@ import printf { replace_control_chars }
 import unicode
 import ./machine { Lesson, Outcome }
 
-// Shows at most `max_bytes` of each program's output, and of its answer.
+// Shows at most `max_bytes` of each program's output.
 pub fn render(lesson: Lesson, max_bytes: Size) -> Text {
   sections = lesson.pupils.map(pupil => section("Pupil {label(pupil.name)}", pupil, max_bytes))
   teacher = lesson.teacher
-  has_news = not teacher.output.is_empty() or teacher.ending != :done(:nothing)
+  has_news = not teacher.output.is_empty() or teacher.ending != :done(none)
   policy = if has_news { section("Teacher", teacher, max_bytes) } else { "" }
   sections.join("") + policy + spending(lesson)
 }
@@ -52,25 +52,25 @@ fn section(title: Str, outcome: Outcome, max_bytes: Size) -> Text {
     }
   }
 
-  if shown.size < outcome.output.size { text.add("{omission(outcome.output.size - shown.size)}\n") }
-  text + "{printable(verdict(outcome, max_bytes))}\n\n"
+  left_out = outcome.output.size - shown.size
+  if left_out > 0 {
+    text.add("... (bytes left out: {left_out.with_commas()}; see --show)\n")
+  }
+
+  text + "{printable(verdict(outcome))}\n\n"
 }
 
 fn printable(line: Str) -> Text {
   line.split('\t').map(part => replace_control_chars(part)).join("\t")
 }
 
-fn omission(bytes: Int) -> Text { "... (bytes left out: {bytes.with_commas()}; see --show)" }
-
-fn verdict(outcome: Outcome, max_bytes: Size) -> Text {
+fn verdict(outcome: Outcome) -> Text {
   result = result_of(outcome)
   match outcome.ending {
-    :done(:nothing) => result
-    :done(answer) => {
-      whole = answer.written()
-      shown = whole.first_bytes(max_bytes)
-      rest = if shown.size < whole.size { omission(whole.size - shown.size) } else { "" }
-      "{result}, with the answer {shown}{rest}"
+    :done(none) => result
+    :done(some(answer)) => {
+      rest = if answer.is_cut { "... (the rest is left out; see --show)" } else { "" }
+      "{result}, with the answer {answer.text}{rest}"
     }
     :failed(problem) => if problem.line is some(line) {
       "{result} at line {line}: {problem.message}"

@@ -7,13 +7,13 @@ fn outcome(name: Str, output: Str, ending: Ending, steps: Int = 1200) -> Outcome
 }
 
 fn lesson_of(pupils: List<Outcome>) -> Lesson {
-  teacher = outcome("teacher", "", :done(:nothing), 9000)
+  teacher = outcome("teacher", "", :done(none), 9000)
   Lesson { allowance: Allowance { steps: 10_000, cells: 500 }, teacher, pupils }
 }
 
 test "the report has a section and a row for each pupil" {
   lesson = lesson_of([
-    outcome("ani", "a\n\nb\n", :done(Value.of_text("ya"))),
+    outcome("ani", "a\n\nb\n", :done(Value.of_text("ya").excerpt(99))),
     outcome("budi", "", :unfinished(:steps, 3)),
     outcome("citra", "", :failed(Problem { line: 2, message: "oops" })),
     outcome("dewi", "", :unfinished(:steps, 1), 0),
@@ -47,12 +47,12 @@ test "the report has a section and a row for each pupil" {
 }
 
 test "long output and answers are cut short, and the report says so" {
-  expect section("T", outcome("a", "ab\ncé\n", :done(:number(1234567))), 5) == `
+  expect section("T", outcome("a", "ab\ncé\n", :done(Value.number(1234567).excerpt(5))), 5) == `
     == T ==
     | ab
     | c
     ... (bytes left out: 3; see --show)
-    done, with the answer 12345... (bytes left out: 2; see --show)
+    done, with the answer 12345... (the rest is left out; see --show)
 
 
     `
@@ -62,7 +62,10 @@ test "nothing that a pupil writes can add a line outside the margin, or reach th
   noise: Text,
 ) {
   trick = "{noise}\r\u{1b}[2J\n== Pupil x ==\n"
-  ending = each(Ending.done(Value.of_text(trick)), :failed(Problem { line: none, message: trick }))
+  ending = each(
+    Ending.done(Value.of_text(trick).excerpt(1_000_000)),
+    :failed(Problem { line: none, message: trick }),
+  )
   text = render(lesson_of([outcome(trick, trick, ending)]), 1_000_000)
   lines = text.lines()
   printed = trick.count("\n")
@@ -86,8 +89,8 @@ test label {
 test "no name makes a row that reads as one of the table's own, or as a classmate's" (noise: Text) {
   copied = each("(whole lesson)", "(allowed)", "Pupil", "ani")
   name = each(copied, " {copied}", "{copied}  {noise}", "\u{200e}{copied}", "{noise}\n{copied}")
-  classmates: List<Outcome> = if name == "ani" { [] } else { [outcome("ani", "", :done(:nothing))] }
-  rows = spending(lesson_of(classmates + [outcome(name, "", :done(:nothing))])).lines()
+  classmates: List<Outcome> = if name == "ani" { [] } else { [outcome("ani", "", :done(none))] }
+  rows = spending(lesson_of(classmates + [outcome(name, "", :done(none))])).lines()
   expect rows.size == classmates.size + 4
   expect rows.count(line => line.trim().starts_with("{copied}  ")) == 1
 }

@@ -24,7 +24,8 @@ fn price(statement: Str) -> Int {
   pupil = Pupil { name: "ani", source: :text("print(\"{"x".repeat(799)}\"); return 1") }
   policy = "{workshop}\n{statement}\nreturn my_steps() - before"
   lesson = run_lesson(policy, [pupil], Allowance { steps: 99_999, cells: 9999 })
-  :done(:number(steps)) = lesson.teacher.ending else panic("the statement has a mistake")
+  :done(some(answer)) = lesson.teacher.ending else panic("the statement has a mistake")
+  steps = answer.text.to_int() else panic("the answer is a number")
   steps - 2  // Keeping `before` is a step, and so is asking again.
 }
 

@@ -141,10 +141,19 @@ pub fn Value.display(self) -> Text {
   if self is :text(text) { text.value } else { @written() }
 }
 
-// Returns the value as a program would write it.
-pub fn Value.written(self) -> Text {
+// The start of a value as it's written.
+pub data Excerpt { text: Text, is_cut: Bool }
+
+// This doesn't go through the rest of the value, so it suits work that no steps pay for.
+pub fn Value.excerpt(self, max_bytes: Size) -> Excerpt {
+  text = @written(enough: max_bytes)
+  Excerpt { text: text.first_bytes(max_bytes), is_cut: text.size > max_bytes }
+}
+
+// Returns the value as a program would write it, but stops once it has more than `enough` bytes.
+pub fn Value.written(self, enough: Int = Int.max_value()) -> Text {
   var walk = Walk { first: self }, out = "", needs_comma = false
-  while walk.next() is some(visit) {
+  while out.size <= enough and walk.next() is some(visit) {
     :value(value) = visit else {
       out.add("]")
       needs_comma = true

@@ -29,6 +29,14 @@ test "values compare, print and count as plain trees do" (a: Tree, b: Tree) {
   expect value_of(a).cells() == cells_of(a)
 }
 
+test "an excerpt is the start of the whole, and says whether there's more" (tree: Tree) {
+  whole = text_of(tree)
+  for limit in 0..=whole.size + 1 {
+    expect value_of(tree).excerpt(limit)
+      == Excerpt { text: whole.first_bytes(limit), is_cut: limit < whole.size }
+  }
+}
+
 test "a text is quoted only inside a list" {
   text = Value.of_text("a \"b\"\n\\")
   expect text.display() == "a \"b\"\n\\" and text.cells() == 3
