@@ -22,4 +22,13 @@ if grep -q secret report; then echo "a pupil's link was followed"; exit 1; fi
 "$PROGRAM" class/pipe.gil class/ani.gil > report
 expect_line '| Halo'
 
+# A pattern names whatever the pupils left in the folder.
+mkdir links
+cp class/ani.gil links
+ln -s nowhere links/broken.gil
+ln -s loop.gil links/loop.gil
+"$PROGRAM" links/*.gil > report
+expect_line '| Halo'
+test "$(grep -c "^failed: can't read" report)" = 2
+
 "$PROGRAM" --help | grep -q usage
