@@ -17,7 +17,7 @@
 ## Other rules that a user would notice
 LANGUAGE.md has the rules of the language.
 - A program's file may have 1,000,000 bytes, and its brackets and blocks may nest 200 deep. The spec gives no such limits, but compiling isn't paid for in steps, so rule 1 needs them. Tasks, calls and lists nest as deeply as storage allows.
-- A pupil's file that has a syntax error, is too large, isn't UTF-8 or can't be read fails only that pupil. So does a pipe, or a link inside a folder. A name on the command line that doesn't exist stops the lesson from starting.
+- A pupil's file that has a syntax error, is too large, isn't UTF-8 or can't be read fails only that pupil. So does a pipe, a broken link, a link inside a folder, or a folder whose name ends in `.gil` (unless it's given as `name.gil/`). A name on the command line that doesn't exist stops the lesson from starting.
 - Pupils come in the order of the command line, and by name within a folder. Folders within a folder aren't searched, and the policy's file is never taken for a pupil's.
 - A pupil is named after their file, or after its whole path if another file has that name or path. Control characters in a name become U+FFFD.
 - The report puts a name in quotes unless it's made of ASCII letters, digits, `_-./'` and single spaces between them, and isn't "Pupil". In quotes, whatever isn't printable ASCII or a visible letter is shown by its number, as in `\u{200b}`.

@@ -1,4 +1,5 @@
 // Finds and reads the pupils' programs. A file that can't be used only fails its own pupil.
+import file_details
 import io
 import printf { replace_control_chars }
 import ./machine { Pupil, Source }
@@ -16,23 +17,27 @@ pub type Roll { found: List<Found> = [] }
 pub fn Roll.new() -> Roll { Roll {} }
 
 // Adds a file, or each .gil file in a folder apart from the policy. Fails if there's nothing at
-// `path`, or if it's a folder that can't be listed.
+// `path`, or if it's a folder that can't be listed. A name that ends in .gil is never taken for a
+// folder, since a pattern such as class/*.gil names whatever the pupils left there.
 pub fn Roll.add(edit self, path: Path, spelled: Str, policy: io.Stat?) {
-  stat = io.stat(path) else fail io.error(path, :missing)
-  if stat.kind == :folder {
+  if file_details.metadata(path, follow: false) is none { fail io.error(path, :missing) }
+  if not spelled.ends_with(extension) and io.stat(path)?.kind == :folder {
     folder = io.Folder.open_to_read(path)
     for entry in folder.list() {
       if not entry.name.ends_with(extension) or is_policy(entry.stat, policy) { continue }
       source = source_from(() => folder.read(entry.name, max_source_bytes))
       @found.push(Found { path: "{spelled.trim_suffix("/")}/{entry.name}", source })
     }
-  } else if not is_policy(stat, policy) {
+  } else {
+    var is_teachers = false
     source = source_from(() => {
+      stat = io.stat(path) else fail io.error(path, :missing)
+      is_teachers = is_policy(stat, policy)
       if stat.kind != :file { fail io.error(path, :not_file) }  // A pipe could wait forever.
       io.read(path, max_source_bytes)
     })
 
-    @found.push(Found { path: spelled, source })
+    if not is_teachers { @found.push(Found { path: spelled, source }) }
   }
 }
 
