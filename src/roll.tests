@@ -46,3 +46,13 @@ test "whatever a pupil leaves fails only them, whether the folder is named or ea
   expect class.pupils()[0].source == :text("print(1)")
     and class.pupils()[1].source is :unreadable(_)
 }
+
+fn names_of(paths: [Text]) -> List<Text> {
+  class = Roll { found: paths.map(path => Found { path, source: :text("") }) }
+  class.pupils().map(pupil => pupil.name)
+}
+
+test names_of {
+  ["c/a\u{1}.gil", "c/a\u{2}.gil"]      => ["c/a\u{fffd}.gil", "c/a\u{fffd}.gil #2"]
+  ["c/ani.gil", "c/b.gil", "c/ani.gil"] => ["c/ani.gil", "b", "c/ani.gil #3"]
+}
