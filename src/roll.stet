@@ -62,6 +62,11 @@ fn source_from(read: fn() -> List<u8> fails io.Error) -> Source {
 // A pupil is named after their file, or after its whole path if another file could go by that name.
 // A policy may print a name, so it mustn't hold a line break.
 pub fn Roll.pupils(self) -> List<Pupil> {
+  // Every file has a pupil of its own, and no two have the same name.
+  claim result.size == @found.size and every at, pupil in result {
+    pupil.source == @found[at].source and every other in 0..at { result[other].name != pupil.name }
+  }
+
   paths = @found.map(file => replace_control_chars(file.path))
   var uses = Map<Text, Int>()
   for path in paths {
