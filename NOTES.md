@@ -19,7 +19,7 @@ LANGUAGE.md has the rules of the language.
 - A program's file may have 1,000,000 bytes, and its brackets and blocks may nest 200 deep. The spec gives no such limits, but compiling isn't paid for in steps, so rule 1 needs them. Tasks, calls and lists nest as deeply as storage allows.
 - A pupil's file that has a syntax error, is too large, isn't UTF-8 or can't be read fails only that pupil. So does a pipe, a broken link, a link inside a folder, or a folder whose name ends in `.gil` (unless it's given as `name.gil/`). A name on the command line that doesn't exist stops the lesson from starting.
 - Pupils come in the order of the command line, and by name within a folder. Folders within a folder aren't searched, and the policy's file is never taken for a pupil's.
-- A pupil is named after their file, or after its whole path if another file has that name or path. Control characters in a name become U+FFFD.
+- A pupil is named after their file, or after its whole path if another file has that name or path. Control characters in a name, and bytes that aren't UTF-8, become U+FFFD. If an earlier pupil still has that name, as when a file is given twice, the later one's place in the class is added, as in `class/ani.gil #3`.
 - The report puts a name in quotes unless it's made of ASCII letters, digits, `_-./'` and single spaces between them, and isn't "Pupil". In quotes, whatever isn't printable ASCII or a visible letter is shown by its number, as in `\u{200b}`.
 - The default policy keeps about a tenth of the steps for itself, and doesn't pass an unused share on to others. It needs a lesson of at least 250 steps and 60 cells for each pupil, and 100 cells more.
 - policies/short-first.gil gives each pupil 111,100 steps and 10,000 cells, whatever the lesson has. It needs a lesson of at least 200,000 steps and 10,500 cells for each pupil, and 300,000 cells more. It prints the first 200 characters of a stuck pupil's variables.

@@ -74,10 +74,17 @@ pub fn Roll.pupils(self) -> List<Pupil> {
     if path != short_name(path) { uses.increment(path) }
   }
 
-  List.filled_by(paths.size, at => {
-    name = short_name(paths[at])
-    Pupil { name: if uses.get(name) == 1 { name } else { paths[at] }, source: @found[at].source }
-  })
+  var pupils = List<Pupil>(), taken = Set<Text>()
+  for at, path in paths {
+    invariant every pupil in pupils { taken.has(pupil.name) }
+
+    var name: Text = if uses.get(short_name(path)) == 1 { short_name(path) } else { path }
+    while taken.has(name) { name.add(" #{at + 1}") }
+    taken.add(name)
+    pupils.push(Pupil { name, source: @found[at].source })
+  }
+
+  pupils
 }
 
 fn short_name(path: Str) -> Str {
