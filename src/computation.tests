@@ -51,6 +51,10 @@ test evaluate {
   "(".repeat(999)                   => "line 1: this is nested more than 200 deep"
 }
 
+test "brackets may nest 200 deep" {
+  expect evaluate("(".repeat(200) + "1" + ")".repeat(200)) == "1"
+}
+
 test "numbers compare as the machine's do" (a: i8, b: i8) {
   expect evaluate("{a} < {b}") == "{a < b}" and evaluate("{a} <= {b}") == "{a <= b}"
   expect evaluate("{a} > {b}") == "{a > b}" and evaluate("{a} >= {b}") == "{a >= b}"
