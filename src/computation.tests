@@ -114,6 +114,15 @@ test answer {
   "if true \{".repeat(999) => "line 1: this is nested more than 200 deep"
 }
 
+test "any mix of blocks and brackets may nest 200 deep, and no deeper" {
+  (open, close) = each(("(", ")"), ("[", "]"), ("f(", ")"), ("text(", ")"), ("a[", "]"))
+  (depth, blocks) = (each(200, 201), each(0, 1, 100, 200))
+  inner = open.repeat(depth - blocks) + "0" + close.repeat(depth - blocks)
+  source = "fn f(x) \{}; let a = [0]; " + "if false \{".repeat(blocks) + "return; a = {inner}"
+  expect answer(source + "}".repeat(blocks))
+    == if depth == 200 { "nothing" } else { "line 1: this is nested more than 200 deep" }
+}
+
 test "functions recurse, come in any order and are values" {
   source = `
     return twice(fib, 6)
