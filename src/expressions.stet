@@ -27,7 +27,6 @@ fn Compiler.eat_operator(edit self, precedence: Precedence) -> Operator? {
 }
 
 fn Compiler.expression(edit self) {
-  @descend()
   @conjunction()
   while @eat(:or_word) {
     jump = @emit_forward(:short_circuit(true, 0))
@@ -35,7 +34,12 @@ fn Compiler.expression(edit self) {
     @emit(:check_truth)
     @land(jump)
   }
+}
 
+// An expression inside brackets. This is the only way that expressions recurse.
+fn Compiler.nested_expression(edit self) {
+  @descend()
+  @expression()
   @ascend()
 }
 
@@ -102,18 +106,18 @@ fn Compiler.postfix(edit self) {
 
 fn Compiler.eat_subscript(edit self) -> Bool {
   if not @eat(:open_bracket) { return false }
-  @expression()
+  @nested_expression()
   @require_mark(:close_bracket)
   true
 }
 
 fn Compiler.expression_list(edit self, close: Mark) -> Int {
-  @comma_list(close, compiler => compiler.expression())
+  @comma_list(close, compiler => compiler.nested_expression())
 }
 
 fn Compiler.primary(edit self) {
   if @eat(:open_paren) {
-    @expression()
+    @nested_expression()
     return @require_mark(:close_paren)
   }
 
