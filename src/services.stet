@@ -41,6 +41,15 @@ fn Machine.serve(edit self, service: Service, count: Int) {
       (old self).outputs()
     }
 
+  // A child that `run` wakes gets just the steps and cells that its owner named.
+  claim if succeeds and @chain.size > (old @chain).size {
+    service == :run
+      and given[0] is :task(child)
+      and given[1] is :number(steps)
+      and given[2] is :number(cells)
+      and @is_granted((old @chain).size, child, Allowance { steps, cells })
+  }
+
   // The answer to a question takes the place of its arguments, and is charged for in full.
   claim if succeeds and service is not :print | :start | :run | :discard {
     after = @tasks.at(caller).computation().stack
