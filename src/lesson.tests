@@ -162,6 +162,25 @@ test "a program ends the same way however its steps and storage are doled out" (
   expect machine.into_lesson(whole) == run_lesson(source, [], whole)
 }
 
+test "a program that's given one more cell each time it asks never needs more than its peak" (
+  seed: Int,
+) {
+  source = each(samples.program(seed), `let a = [1, 2, 3]; let b = 0; b = a`)
+  small = Allowance { steps: whole.steps, cells: 400 }
+  unpaused = run_lesson(source, [], small)
+  var machine = Machine.new(source, [], small)
+  for cells in 0..=unpaused.teacher.account.peak_cells {
+    spent = machine.tasks.at(machine.teacher()).account.steps
+    machine.run(Allowance { steps: small.steps - spent, cells })
+  }
+
+  // One that stops unfinished may lack something else, as its last allowance is only its peak.
+  sliced = machine.into_lesson(small)
+  if unpaused.teacher.ending is not :unfinished(_, _) { expect sliced == unpaused }
+  expect sliced.teacher.output == unpaused.teacher.output
+  expect sliced.teacher.account == unpaused.teacher.account
+}
+
 fn outcomes(policy: Str, pupils: [Pupil]) -> List<Outcome> {
   lesson = run_lesson(policy, pupils, Allowance { steps: 10_000_000, cells: 100_000 })
   expect lesson.teacher.ending is :done(_)

@@ -63,6 +63,12 @@ pub fn Stack.replace(
 
   claim if fails { identical(self, old self) and identical(meter, old meter) }
 
+  // It asks for just the cells that it needs, and goes ahead whenever they fit.
+  spec kept = (old @slots)[..(old @slots).size - count]
+  spec needed = kept.sum(held => held.cells) + (old slot).cells + elsewhere - old @cells
+  claim succeeds == (old meter).has_room(needed)
+  claim if fails Stalled(stalled) { stalled.wanted == needed }
+
   growth = slot.cells - cells_in_top(@slots, count)
   if not meter.hold(growth + elsewhere) { fail Stalled { wanted: growth + elsewhere } }
   @slots.truncate(@slots.size - count)
@@ -98,6 +104,16 @@ pub fn Stack.update(
   claim meter.clock == old meter.clock
   claim meter.cells - old meter.cells == @cells - old @cells
   claim if fails { identical(self, old self) and identical(meter, old meter) }
+
+  // It asks for just the cells that it needs, and goes ahead whenever they fit.
+  spec kept = (old @slots)[..(old @slots).size - count]
+  spec needed = kept.sum(held => held.cells) - kept[index].cells + cells - old @cells
+  claim succeeds == (old meter).has_room(needed)
+  claim if fails Stalled(stalled) {
+    stalled.wanted == needed
+  } else {
+    @cells == old @cells + needed
+  }
 
   growth = cells - @slots[index].cells - cells_in_top(@slots, count)
   if not meter.hold(growth) { fail Stalled { wanted: growth } }
