@@ -165,7 +165,8 @@ test "a program ends the same way however its steps and storage are doled out" (
 test "a program that's given one more cell each time it asks never needs more than its peak" (
   seed: Int,
 ) {
-  source = each(samples.program(seed), `let a = [1, 2, 3]; let b = 0; b = a`)
+  // The second program reaches its peak in an assignment.
+  source = each(samples.program(seed), `let a = [1, 2, 3]; if true { let b = 0; b = a }`)
   small = Allowance { steps: whole.steps, cells: 400 }
   unpaused = run_lesson(source, [], small)
   var machine = Machine.new(source, [], small)
