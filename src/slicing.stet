@@ -25,6 +25,15 @@ fn Computation.price(self, functions: [Function]) -> Int {
   1 + @work(@instruction(functions).op) / cells_per_step
 }
 
+// No operation is carried out until its whole price has been paid.
+pub proof fn is_paid_for(computation: Computation, functions: [Function], meter: Meter) {
+  claim if tried(computation, functions, meter) returns got {
+    if got.ending is :went_on | :stopped(:finished) | :mistaken(_) {
+      got.steps == (computation.owed else computation.price(functions))
+    }
+  }
+}
+
 // What an operation does depends neither on the meter, nor on how much of it was paid for earlier.
 proof fn ends_alike(
   fresh: Computation,
