@@ -64,10 +64,13 @@ pub fn Stack.replace(
   claim if fails { identical(self, old self) and identical(meter, old meter) }
 
   // It asks for just the cells that it needs, and goes ahead whenever they fit.
-  spec kept = (old @slots)[..(old @slots).size - count]
-  spec needed = kept.sum(held => held.cells) + (old slot).cells + elsewhere - old @cells
+  spec needed = (old slot).cells - cells_in_top(old @slots, count) + elsewhere
   claim succeeds == (old meter).has_room(needed)
-  claim if fails Stalled(stalled) { stalled.wanted == needed }
+  claim if fails Stalled(stalled) {
+    stalled.wanted == needed
+  } else {
+    meter.cells == old meter.cells + needed
+  }
 
   growth = slot.cells - cells_in_top(@slots, count)
   if not meter.hold(growth + elsewhere) { fail Stalled { wanted: growth + elsewhere } }
@@ -106,8 +109,7 @@ pub fn Stack.update(
   claim if fails { identical(self, old self) and identical(meter, old meter) }
 
   // It asks for just the cells that it needs, and goes ahead whenever they fit.
-  spec kept = (old @slots)[..(old @slots).size - count]
-  spec needed = kept.sum(held => held.cells) - kept[index].cells + cells - old @cells
+  spec needed = cells - (old @slots)[index].cells - cells_in_top(old @slots, count)
   claim succeeds == (old meter).has_room(needed)
   claim if fails Stalled(stalled) {
     stalled.wanted == needed
