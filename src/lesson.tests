@@ -225,6 +225,17 @@ test "a lesson never uses more than it's allowed, however little that is" (
   }
 }
 
+test "a program with a slip in it never stops the lesson, wherever it's inspected" (seed: Int) {
+  policy = `
+    let pupil = pupils[0]
+    for i in 0..200 { run(pupil, 1, 2000); variables(pupil); line(pupil); problem(pupil) }
+    run(pupils[1], 9, 99)
+    `
+  slipped = Pupil { name: "budi", source: :text(samples.damaged_program(seed)) }
+  next = Pupil { name: "ani", source: :text(`print("Halo")`) }
+  expect outcomes(policy, [slipped, next])[1].output == "Halo\n"
+}
+
 // Without this, the tests above could pass on programs that never got going.
 test "the random programs end in every way, and are paused inside their children" {
   var seen = Set<Text>()

@@ -19,6 +19,23 @@ pub fn program(seed: Int) -> Text {
   source + "fn f{function_count}(n, xs) \{ while n > 4 \{ push(xs, n) }; return xs }\n"
 }
 
+// The same program after a slip: a word or a bracket is lost, or is replaced by another one.
+pub fn damaged_program(seed: Int) -> Text {
+  var rng = random.new(seed)
+  spaced = program(seed).replace("(", " ( ").replace(")", " ) ").replace("\n", " \n ")
+  var words = spaced.split(' ').list()
+  stray = strays[rng.below(strays.size)]
+  words[rng.below(words.size)] = if rng.below(2) == 0 {
+    stray
+  } else {
+    words[rng.below(words.size)]
+  }
+
+  words.join(" ")
+}
+
+const strays: List<Text> = ["", "\"", "break", "continue", "return", "fn", "nothing", "f0", ".."]
+
 // Texts and lists that double get costly enough to be paid for over several slices.
 const plain_statements: List<Text> = [
   "n = (n * 5 + len(s)) % 7",
