@@ -5,6 +5,10 @@
 - **Is storage set aside for a child, or only capped?** It is capped, like steps. An owner that promises its children more than it has can run out itself, and that goes for the teacher too.
 - **Whose storage has run out when one large value would pass several limits?** The one with the least room left, and the outermost of those if they tie. Otherwise a pupil could end the lesson by asking for one enormous list.
 - **Should an owner always see all of a paused task's variables?** Not if that would break rule 1. A small task can refer to one large value thousands of times, so `variables` shows what it has no room for as `"<large>"`. Charging each argument in full instead would make ordinary calls costly.
+- **Should compiled code count as storage?** It doesn't, so `--memory` doesn't limit it. Forty files of the largest size took 1.9 GB under `--memory 10000`, and one pupil who can add files to the folder could supply them all. Charging for code would change every pupil's peak. Or a file could be limited to 100,000 bytes, which would take a tenth as much.
+- **Should the report break long lines?** It doesn't, so output is shown as it was printed. But where a terminal wraps a line, the rest has no margin, so a pupil who knows its width can fake a line such as `done, with the answer 42`. That's a gap in rule 6. Breaking lines would close it only for screens of a known width. Until then, trust the table at the very end, or read the report with `less -S`.
+- **Should names outside ASCII be spelled out in the report?** Letters are shown as they are, so `"André"` with a Latin A and with a Cyrillic one look alike. Showing them by number would tell them apart, but make honest names hard to read. Neither can pass for a plain ASCII name, which has no quotes.
+- **Should a step take about the same time in every program?** Changing a deeply nested list that's shared, or writing out a text that's all line breaks, takes 40 to 60 times as long for each step as a plain loop. No pupil loses steps by it, but the class waits longer. Higher prices would change the step counts of ordinary programs too.
 
 ## Rules that must always hold
 1. One pupil's program can't spoil the lesson for the others, whether it loops forever, hoards storage, prints without end or makes no sense.
@@ -21,8 +25,9 @@ LANGUAGE.md has the rules of the language.
 - Pupils come in the order of the command line, and by name within a folder. Folders within a folder aren't searched, and the policy's file is never taken for a pupil's.
 - A pupil is named after their file, or after its whole path if another file has that name or path. Control characters in a name, and bytes that aren't UTF-8, become U+FFFD. If an earlier pupil still has that name, as when a file is given twice, the later one's place in the class is added, as in `class/ani.gil #3`.
 - The report puts a name in quotes unless it's made of ASCII letters, digits, `_-./'` and single spaces between them, and isn't "Pupil". In quotes, whatever isn't printable ASCII or a visible letter is shown by its number, as in `\u{200b}`.
-- The default policy keeps about a tenth of the steps for itself, and doesn't pass an unused share on to others. It needs a lesson of at least 250 steps and 60 cells for each pupil, and 100 cells more.
+- The default policy keeps about a tenth of the steps for itself, and doesn't pass an unused share on to others. Waking a pupil's nested tasks for each turn comes out of that pupil's share but isn't among their reported steps, so one who nests 90,000 deep gets only about a ninth of it. It needs a lesson of at least 250 steps and 60 cells for each pupil, and 100 cells more.
 - policies/short-first.gil gives each pupil 111,100 steps and 10,000 cells, whatever the lesson has. It needs a lesson of at least 200,000 steps and 10,500 cells for each pupil, and 300,000 cells more. It prints the first 200 characters of a stuck pupil's variables.
 - A lesson doesn't start if --memory can't hold its tasks before they run, which takes up to 34 cells for each pupil and 37 more.
 - A pupil who was given no steps is reported as "never ran". One who was running when the lesson ran out is reported as out of whatever the lesson was. One whose task the policy discarded is reported as they stood then.
+- An answer that's longer than --show is cut, and the report doesn't say by how much.
 - In the report, control characters other than tabs are shown as U+FFFD.
