@@ -3,7 +3,7 @@
 ## Open questions
 - **Should the language's words and messages be in Indonesian?** The spec doesn't say. They are in English, as in the languages that pupils go on to. Texts and comments may be in any language.
 - **Is storage set aside for a child, or only capped?** It is capped, like steps. An owner that promises its children more than it has can run out itself, and that goes for the teacher too.
-- **Whose storage has run out when one large value would pass several limits?** The one with the least room left, and the outermost of those if they tie. Otherwise a pupil could end the lesson by asking for one enormous list.
+- **Whose storage has run out when one large value would pass several limits?** The one with the least room left, and the outermost of those if they tie. Otherwise a pupil could end the lesson by asking for one enormous list. So an owner that's nearly full is paused by a request that its child would be refused anyway, and can need more storage than its peak shows.
 - **Should an owner always see all of a paused task's variables?** Not if that would break rule 1. A small task can refer to one large value thousands of times, so `variables` shows what it has no room for as `"<large>"`. Charging each argument in full instead would make ordinary calls costly.
 - **Should compiled code count as storage?** It doesn't, so `--memory` doesn't limit it. Forty files of the largest size took 1.9 GB under `--memory 10000`, and one pupil who can add files to the folder could supply them all. Charging for code would change every pupil's peak. Or a file could be limited to 100,000 bytes, which would take a tenth as much.
 - **Should the report break long lines?** It doesn't, so output is shown as it was printed. But where a terminal wraps a line, the rest has no margin, so a pupil who knows its width can fake a line such as `done, with the answer 42`. That's a gap in rule 6. Breaking lines would close it only for screens of a known width. Until then, trust the table at the very end, or read the report with `less -S`.

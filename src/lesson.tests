@@ -162,24 +162,42 @@ test "a program ends the same way however its steps and storage are doled out" (
   expect machine.into_lesson(whole) == run_lesson(source, [], whole)
 }
 
-test "a program that's given one more cell each time it asks never needs more than its peak" (
-  seed: Int,
-) {
-  // The second program reaches its peak in an assignment.
-  source = each(samples.program(seed), `let a = [1, 2, 3]; if true { let b = 0; b = a }`)
-  small = Allowance { steps: whole.steps, cells: 400 }
-  unpaused = run_lesson(source, [], small)
-  var machine = Machine.new(source, [], small)
-  for cells in 0..=unpaused.teacher.account.peak_cells {
-    spent = machine.tasks.at(machine.teacher()).account.steps
-    machine.run(Allowance { steps: small.steps - spent, cells })
+// Whether a task was paused by a request that one of its descendants has no room for either.
+fn Machine.has_greedy_descendant(self, id: TaskId) -> Bool {
+  var last = id, least_room = Int.max_value()
+  while @tasks.at(last).interrupted is some(run) {
+    last = run.child
+    least_room = min(least_room, run.rest.cells - @tasks.at(last).account.cells)
   }
 
-  // One that stops unfinished may lack something else, as its last allowance is only its peak.
-  sliced = machine.into_lesson(small)
-  if unpaused.teacher.ending is not :unfinished(_, _) { expect sliced == unpaused }
-  expect sliced.teacher.output == unpaused.teacher.output
-  expect sliced.teacher.account == unpaused.teacher.account
+  @tasks.at(last).wanted > least_room
+}
+
+// Gives a program one more cell each time. It needs more than its peak only while a descendant asks
+// for too much, since it's whoever has the least room that runs out.
+fn resume_by_cells(source: Str) {
+  small = Allowance { steps: whole.steps, cells: 400 }
+  unpaused = run_lesson(source, [], small)
+  expected = unpaused.teacher.account
+  var machine = Machine.new(source, [], small)
+  for cells in 0..=small.cells {
+    spent = machine.tasks.at(machine.teacher()).account.steps
+    machine.run(Allowance { steps: small.steps - spent, cells })
+    if cells >= expected.peak_cells and not machine.has_greedy_descendant(machine.teacher()) {
+      expect machine.tasks.at(machine.teacher()).account == expected
+    }
+  }
+
+  expect machine.into_lesson(small) == unpaused
+}
+
+test "a program that was short of storage goes on as soon as it has enough" (seed: Int) {
+  resume_by_cells(samples.program(seed))
+}
+
+test "so does one whose peak is in an assignment, or whose child asks for too much" {
+  resume_by_cells(`let a = [1, 2, 3]; if true { let b = 0; b = a }`)
+  resume_by_cells(samples.program(33))
 }
 
 fn outcomes(policy: Str, pupils: [Pupil]) -> List<Outcome> {
