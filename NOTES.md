@@ -8,7 +8,7 @@
 - **Should compiled code count as storage?** It doesn't, so `--memory` doesn't limit it. Forty files of the largest size took 1.9 GB under `--memory 10000`, and one pupil who can add files to the folder could supply them all. Charging for code would change every pupil's peak. Or a file could be limited to 100,000 bytes, which would take a tenth as much.
 - **Should the report break long lines?** It doesn't, so output is shown as it was printed. But where a terminal wraps a line, the rest has no margin, so a pupil who knows its width can fake a line such as `done, with the answer 42`. That's a gap in rule 6. Breaking lines would close it only for screens of a known width. Until then, trust the table at the very end, or read the report with `less -S`.
 - **Should names outside ASCII be spelled out in the report?** Letters are shown as they are, so `"André"` with a Latin A and with a Cyrillic one look alike. Showing them by number would tell them apart, but make honest names hard to read. Neither can pass for a plain ASCII name, which has no quotes.
-- **Should a step take about the same time in every program?** Changing a deeply nested list that's shared, or writing out a text that's all line breaks, takes 40 to 60 times as long for each step as a plain loop. No pupil loses steps by it, but the class waits longer. Higher prices would change the step counts of ordinary programs too.
+- **Should a step take about the same time in every program?** Changing a deeply nested list that's shared, or writing out a text that's all line breaks, takes 50 to 70 times as long for each step as a plain loop. No pupil loses steps by it, but the class waits longer. Higher prices would change the step counts of ordinary programs too.
 
 ## Rules that must always hold
 1. One pupil's program can't spoil the lesson for the others, whether it loops forever, hoards storage, prints without end or makes no sense.
