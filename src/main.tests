@@ -72,6 +72,77 @@ test "a file that isn't text only fails its pupil" with scenarios {
   })
 }
 
+// Returns a program of exactly `bytes` bytes: the line, and then a comment.
+fn padded(line: Str, bytes: Int) -> Text { "{line}\n#{"x".repeat(bytes - line.size - 3)}\n" }
+
+test "however small the lesson, a file may have 10,000 bytes" with scenarios {
+  with_class(() => {
+    write_file("class/ani.gil", `print("Halo")`)
+    write_file("class/budi.gil", padded(`print("fits")`, 10_000))
+    write_file("class/citra.gil", padded(`print("é")`, 10_001))
+    expect run_command("class --memory 10000") == CommandResult {
+      stdout: `
+        == Pupil ani ==
+        | Halo
+        done
+
+        == Pupil budi ==
+        | fits
+        done
+
+        == Pupil citra ==
+        failed: the file has more than 10,000 bytes; see --memory
+
+        Pupil           Result        Steps  Peak cells
+        ani             done              5          35
+        budi            done              5          35
+        citra           failed            0          32
+        (whole lesson)  done            213         185
+        (allowed)               100,000,000      10,000
+
+        `,
+    }
+  })
+}
+
+test "a pupil's file may have their share of --memory, and the policy's more" with scenarios {
+  with_class(() => {
+    policy = `for p in pupils { print(name(p), run(p, 100, 100)) }`
+    write_file("class/ani.gil", `print("Halo")`)
+    write_file("class/budi.gil", padded(`print("fits")`, 12_000))
+    write_file("class/citra.gil", padded(`print("too long")`, 12_001))
+    write_file("class/turns.gil", padded(policy, 12_500))
+    expect run_command("class --memory 36002 --policy class/turns.gil") == CommandResult {
+      stdout: `
+        == Pupil ani ==
+        | Halo
+        done
+
+        == Pupil budi ==
+        | fits
+        done
+
+        == Pupil citra ==
+        failed: the file has more than 12,000 bytes; see --memory
+
+        == Teacher ==
+        | ani done
+        | budi done
+        | citra failed
+        done
+
+        Pupil           Result        Steps  Peak cells
+        ani             done              5          35
+        budi            done              5          35
+        citra           failed            0          32
+        (whole lesson)  done             50         157
+        (allowed)               100,000,000      36,002
+
+        `,
+    }
+  })
+}
+
 test "files with the same name are told apart" with scenarios {
   with_class(() => {
     write_file("ani.gil", "")
