@@ -12,6 +12,10 @@ pub const default_show = 10_000
 
 pub type Source = text(Text) | unreadable(reason: Text)
 
+pub spec fn Source.size(self) -> Int {
+  if self is :text(text) { text.size } else { 0 }
+}
+
 pub data Pupil { name: Text, source: Source }
 
 // A program that returned `nothing` has no answer.

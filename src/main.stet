@@ -51,6 +51,11 @@ fn report_error(exit_code: u8, message: Str) -> u8 {
 }
 
 fn main() -> u8 {
+  // Code takes no cells, so the source that a lesson is given has to be in proportion to them.
+  claim before machine.run_lesson(_, class, allowed, _) {
+    class.sum(pupil => pupil.source.size()) <= max(allowed.cells, 10_000 * class.size)
+  }
+
   options = cli.read<Options>("giliran") catch e { return cli.report(e) }
   policy = read_policy(options.policy) catch e { return report_error(2, "{e}") }
   pupils = read_pupils(options) catch e { return report_error(2, "{e}") }
