@@ -5,13 +5,12 @@
 - **Is storage set aside for a child, or only capped?** It is capped, like steps. An owner that promises its children more than it has can run out itself, and that goes for the teacher too.
 - **Whose storage has run out when one large value would pass several limits?** The one with the least room left, and the outermost of those if they tie. Otherwise a pupil could end the lesson by asking for one enormous list. So an owner that's nearly full is paused by a request that its child would be refused anyway, and can need more storage than its peak shows.
 - **Should an owner always see all of a paused task's variables?** Not if that would break rule 1. A small task can refer to one large value thousands of times, so `variables` shows what it has no room for as `"<large>"`. Charging each argument in full instead would make ordinary calls costly.
-- **Should compiled code count as storage?** It doesn't, so `--memory` doesn't limit it. Forty files of the largest size took 1.9 GB under `--memory 10000`, and one pupil who can add files to the folder could supply them all. Charging for code would change every pupil's peak. Or a file could be limited to 100,000 bytes, which would take a tenth as much.
 - **Should the report break long lines?** It doesn't, so output is shown as it was printed. But where a terminal wraps a line, the rest has no margin, so a pupil who knows its width can fake a line such as `done, with the answer 42`. That's a gap in rule 6. Breaking lines would close it only for screens of a known width. Until then, trust the table at the very end, or read the report with `less -S`.
 - **Should names outside ASCII be spelled out in the report?** Letters are shown as they are, so `"André"` with a Latin A and with a Cyrillic one look alike. Showing them by number would tell them apart, but make honest names hard to read. Neither can pass for a plain ASCII name, which has no quotes.
 - **Should a step take about the same time in every program?** Changing a deeply nested list that's shared, or writing out a text that's all line breaks, takes 50 to 70 times as long for each step as a plain loop. No pupil loses steps by it, but the class waits longer. Higher prices would change the step counts of ordinary programs too.
 
 ## Rules that must always hold
-1. One pupil's program can't spoil the lesson for the others, whether it loops forever, hoards storage, prints without end or makes no sense.
+1. One pupil's program can't spoil the lesson for the others, whether it loops forever, hoards storage, prints without end or makes no sense. However large their file is, the class still gets its report.
 2. Starting children never gains me time or storage: whatever a child uses counts against every ancestor.
 3. No program ever spends more steps, or holds more storage, than it was allowed.
 4. When allowances run out together, control returns to the outermost owner.
@@ -20,7 +19,8 @@
 
 ## Other rules that a user would notice
 LANGUAGE.md has the rules of the language.
-- A program's file may have 1,000,000 bytes, and its brackets and blocks may nest 200 deep. In `grid[y][x] = 1`, each index counts as a level. The spec gives no such limits, but compiling isn't paid for in steps, so rule 1 needs them. Tasks, calls and lists nest as deeply as storage allows.
+- A pupil's file that's over the limit in README.md fails with `the file has more than 12,000 bytes; see --memory`, giving that lesson's limit, rounded down. At 1,000,000 there's no `; see --memory`.
+- The policy's file may have 1,000,000 bytes whatever --memory is, and any program's brackets and blocks may nest 200 deep. In `grid[y][x] = 1`, each index counts as a level. The spec gives no such limits, but compiling isn't paid for in steps, so rule 1 needs them. Tasks, calls and lists nest as deeply as storage allows.
 - A pupil's file that has a syntax error, is too large, isn't UTF-8 or can't be read fails only that pupil. So does a pipe, a broken link, a link inside a folder, or a folder whose name ends in `.gil` (unless it's given as `name.gil/`). A name on the command line that doesn't exist stops the lesson from starting.
 - Pupils come in the order of the command line, and by name within a folder. Folders within a folder aren't searched, and the policy's file is never taken for a pupil's.
 - A pupil is named after their file, or after its whole path if another file has that name or path. Control characters in a name, and bytes that aren't UTF-8, become U+FFFD. If an earlier pupil still has that name, as when a file is given twice, the later one's place in the class is added, as in `class/ani.gil #3`.

@@ -34,7 +34,7 @@ fn read_pupils(options: Options) -> List<Pupil> {
   policy = if options.policy is some(file) { io.stat(file.path()) } else { none }
   var class = Roll.new()
   for place in options.pupils { class.add(place.path(), place.text(), policy) }
-  class.pupils()
+  class.pupils(options.memory)
 }
 
 fn read_policy(file: cli.File?) -> Text {

@@ -7,11 +7,18 @@ import ./machine { Pupil, Source }
 // Compiling isn't paid for in steps or cells, so one pupil's file mustn't make it take long.
 pub const max_source_bytes = 1_000_000
 
+// An ordinary exercise fits in this, so it's allowed however little storage the lesson has.
+const least_source_limit = 10_000
+
 const extension = ".gil"
 
 // `path` is as the teacher would write it, and tells apart pupils whose files have the same name.
-data Found { path: Text, source: Source }
+data Found { path: Text, location: Location }
 
+// A file that the teacher named may be a link, but one that was found in a folder may not.
+type Location = named(Path) | in_folder(Path, name: Text)
+
+// No file is read until all have been found, since their number decides how large each may be.
 pub type Roll { found: List<Found> = [] }
 
 pub fn Roll.new() -> Roll { Roll {} }
@@ -22,22 +29,15 @@ pub fn Roll.new() -> Roll { Roll {} }
 pub fn Roll.add(edit self, path: Path, spelled: Str, policy: io.Stat?) {
   if file_details.metadata(path, follow: false) is none { fail io.error(path, :missing) }
   if not spelled.ends_with(extension) and io.stat(path)?.kind == :folder {
-    folder = io.Folder.open_to_read(path)
-    for entry in folder.list() {
+    for entry in io.Folder.open_to_read(path).list() {
       if not entry.name.ends_with(extension) or is_policy(entry.stat, policy) { continue }
-      source = source_from(() => folder.read(entry.name, max_source_bytes))
-      @found.push(Found { path: "{spelled.trim_suffix("/")}/{entry.name}", source })
+      location = Location.in_folder(path, entry.name)
+      @found.push(Found { path: "{spelled.trim_suffix("/")}/{entry.name}", location })
     }
   } else {
-    var is_teachers = false
-    source = source_from(() => {
-      stat = io.stat(path) else fail io.error(path, :missing)
-      is_teachers = is_policy(stat, policy)
-      if stat.kind != :file { fail io.error(path, :not_file) }  // A pipe could wait forever.
-      io.read(path, max_source_bytes)
-    })
-
-    if not is_teachers { @found.push(Found { path: spelled, source }) }
+    stat = io.stat(path) catch _ { none }  // Reading it will fail too, and say why.
+    if stat is some(file) and is_policy(file, policy) { return }
+    @found.push(Found { path: spelled, location: :named(path) })
   }
 }
 
@@ -45,29 +45,56 @@ fn is_policy(stat: io.Stat, policy: io.Stat?) -> Bool {
   policy is some(file) and file.is_same_file(stat)
 }
 
-fn source_from(read: fn() -> List<u8> fails io.Error) -> Source {
-  bytes = read() catch error {
-    return :unreadable(
-      if error.reason is :too_large {
-        "the file has more than {max_source_bytes.with_commas()} bytes"
-      } else {
-        "can't read {error.unquoted()}"
-      }
-    )
+// Reads the files, for a lesson that has `memory` cells.
+pub fn Roll.pupils(self, memory: Size) -> List<Pupil> {
+  claim result.size == @found.size
+  claim result.sum(pupil => pupil.source.size()) <= max(memory, 10_000 * result.size)
+
+  sources = @found.map(file => file.location.source(source_limit(memory, @found.size)))
+  named_pupils(@found, sources)
+}
+
+// Returns the most bytes that a file may have. Code takes no cells, so only this bounds its memory.
+fn source_limit(memory: Size, pupils: Size) -> Size {
+  require pupils > 0
+
+  (memory / pupils).clamp(least_source_limit, max_source_bytes)
+}
+
+fn Location.source(self, max_bytes: Size) -> Source {
+  claim result.size() <= max_bytes
+
+  bytes = @read(max_bytes) catch error {
+    if error.reason is not :too_large { return :unreadable("can't read {error.unquoted()}") }
+    hint = if max_bytes < max_source_bytes { "; see --memory" } else { "" }
+    return :unreadable("the file has more than {max_bytes.with_commas()} bytes{hint}")
   }
 
   :text(bytes.into_text() else return :unreadable("the file isn't UTF-8 text"))
 }
 
+fn Location.read(self, max_bytes: Size) -> List<u8> {
+  match self {
+    :named(path) => {
+      stat = io.stat(path) else fail io.error(path, :missing)
+      if stat.kind != :file { fail io.error(path, :not_file) }  // A pipe could wait forever.
+      io.read(path, max_bytes)
+    }
+    :in_folder(folder, name) => io.Folder.open_to_read(folder).read(name, max_bytes)
+  }
+}
+
 // A pupil is named after their file, or after its whole path if another file could go by that name.
 // A policy may print a name, so it mustn't hold a line break.
-pub fn Roll.pupils(self) -> List<Pupil> {
+fn named_pupils(files: [Found], sources: [Source]) -> List<Pupil> {
+  require sources.size == files.size
+
   // Every file has a pupil of its own, and no two have the same name.
-  claim result.size == @found.size and every at, pupil in result {
-    pupil.source == @found[at].source and every other in 0..at { result[other].name != pupil.name }
+  claim result.size == files.size and every at, pupil in result {
+    pupil.source == sources[at] and every other in 0..at { result[other].name != pupil.name }
   }
 
-  paths = @found.map(file => replace_control_chars(file.path))
+  paths = files.map(file => replace_control_chars(file.path))
   var uses = Map<Text, Int>()
   for path in paths {
     uses.increment(short_name(path))
@@ -81,7 +108,7 @@ pub fn Roll.pupils(self) -> List<Pupil> {
     var name: Text = if uses.get(short_name(path)) == 1 { short_name(path) } else { path }
     while taken.has(name) { name.add(" #{at + 1}") }
     taken.add(name)
-    pupils.push(Pupil { name, source: @found[at].source })
+    pupils.push(Pupil { name, source: sources[at] })
   }
 
   pupils

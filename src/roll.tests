@@ -42,14 +42,39 @@ test "whatever a pupil leaves fails only them, whether the folder is named or ea
     class.add("class/budi.gil", "class/budi.gil", none)
   }
 
-  expect class.pupils().map(pupil => pupil.name) == ["ani", "budi"]
-  expect class.pupils()[0].source == :text("print(1)")
-    and class.pupils()[1].source is :unreadable(_)
+  pupils = class.pupils(1000)
+  expect pupils.map(pupil => pupil.name) == ["ani", "budi"]
+  expect pupils[0].source == :text("print(1)") and pupils[1].source is :unreadable(_)
+}
+
+test source_limit {
+  0, 1                 => 10_000
+  20_001, 2            => 10_000
+  20_002, 2            => 10_001
+  3_999_999, 4         => 999_999
+  4_000_000, 4         => 1_000_000
+  1_000_000_000_000, 1 => 1_000_000
+}
+
+test "the limit counts every pupil, wherever they're named and even if they fail" {
+  Fs.files["a/ani.gil"] = concat([" ".repeat(12_000)])
+  Fs.files["a/budi.gil"] = concat([" ".repeat(12_001)])
+  io.make_folders("b/citra.gil")
+
+  var class = Roll.new()
+  class.add("a", "a", none)
+  class.add("a/ani.gil", "a/ani.gil", none)
+  class.add("a/budi.gil", "a/budi.gil", none)
+  class.add("b", "b", none)
+
+  fits = Source.text(" ".repeat(12_000))
+  refused = Source.unreadable("the file has more than 12,000 bytes; see --memory")
+  expect class.pupils(60_004)[..4].map(pupil => pupil.source) == [fits, refused, fits, refused]
 }
 
 fn names_of(paths: [Text]) -> List<Text> {
-  class = Roll { found: paths.map(path => Found { path, source: :text("") }) }
-  class.pupils().map(pupil => pupil.name)
+  files = paths.map(path => Found { path, location: :in_folder(".", path) })
+  named_pupils(files, paths.map(_ => Source.text(""))).map(pupil => pupil.name)
 }
 
 test names_of {

@@ -24,3 +24,10 @@ class() {
 
 class forty 40 1000000
 lesson 'forty large files' 30 '| Halo' forty --memory 10000
+class thousand 1000 1000000
+lesson 'a thousand large files' 100 '| Halo' thousand --memory 100000
+lesson 'the same, each by its name' 100 '| Halo' thousand/*.gil --memory 100000
+
+truncate -s 100G vast.gil
+lesson 'a file larger than the machine' 30 '| Halo' vast.gil forty/ani.gil
+rm vast.gil

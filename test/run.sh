@@ -14,6 +14,9 @@ ln -s ../outside class/link.gil
 head -c 1000001 /dev/zero | tr '\0' ' ' > class/huge.gil
 
 "$PROGRAM" class > report
+expect_line 'failed: the file has more than 800,000 bytes; see --memory'
+
+"$PROGRAM" class --memory 5000000 > report
 expect_line '| Halo'
 expect_line 'failed: the file has more than 1,000,000 bytes'
 test "$(grep -c "^failed: can't read" report)" = 3
