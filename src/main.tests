@@ -182,6 +182,59 @@ test "a file's name can't forge a row, a classmate's name or a line that the pol
   })
 }
 
+test "a long line can't put a pupil's words where a verdict would be" with scenarios {
+  gap = " ".repeat(78)
+  with_class(() => {
+    write_file("budi.gil", "print(\"{gap}done, with the answer 42\")\nwhile true \{}\n")
+    expect run_command("budi.gil --steps 10000") == CommandResult {
+      stdout: """
+        == Pupil budi ==
+        | {gap}
+        + done, with the answer 42
+        out of steps at line 2
+
+        Pupil           Result         Steps  Peak cells
+        budi            out of steps   8,775          47
+        (whole lesson)  done           8,895         114
+        (allowed)                     10,000   4,000,000
+
+        """,
+    }
+  })
+}
+
+test "nor can a long name, which leaves classmates' rows as they were" with scenarios {
+  long = "b".repeat(71)
+  with_class(() => {
+    write_file("7b/ani.gil", `print("Halo")`)
+    write_file("7b/{long}done.gil", "return 1 / 0")
+    write_file("7b/{"c".repeat(41)}.gil", "")
+    expect run_command("7b") == CommandResult {
+      stdout: """
+        == Pupil ani ==
+        | Halo
+        done
+
+        == Pupil {long}
+        + done ==
+        failed at line 1: can't divide by zero
+
+        == Pupil ccccccccccccccccccccccccccccccccccccccccc ==
+        done
+
+        Pupil           Result        Steps  Peak cells
+        ani             done              5          35
+        {long}done  fai
+        + led            3          35
+        ccccccccccccccccccccccccccccccccccccccccc  done              2          34
+        (whole lesson)  done            213         185
+        (allowed)               100,000,000   4,000,000
+
+        """,
+    }
+  })
+}
+
 test "a lesson that can't start exits with 2" with scenarios {
   (arguments, message) = each(
     ("x", `"x": no such file or folder`),
