@@ -69,7 +69,7 @@ fn main() -> u8 {
     })
   }
 
-  io.with_stdout(add => add(report.render(lesson, options.show))) catch e {
+  io.with_stdout(add => add(report.render(lesson, options.show, 80))) catch e {
     return report_error(3, "the report is incomplete: {e.text()}")
   }
 

@@ -5,7 +5,7 @@ import unicode
 import ./machine { Lesson, Outcome }
 
 // Shows at most `max_bytes` of each program's output.
-pub fn render(lesson: Lesson, max_bytes: Size) -> Text {
+pub fn render(lesson: Lesson, max_bytes: Size, _width: Size) -> Text {
   sections = lesson.pupils.map(pupil => section("Pupil {label(pupil.name)}", pupil, max_bytes))
   teacher = lesson.teacher
   has_news = not teacher.output.is_empty() or teacher.ending != :done(none)

@@ -19,7 +19,7 @@ test "the report has a section and a row for each pupil" {
     outcome("dewi", "", :unfinished(:steps, 1), 0),
   ])
 
-  expect render(lesson, 99) == `
+  expect render(lesson, 99, 80) == `
     == Pupil ani ==
     | a
     |
@@ -66,7 +66,7 @@ test "nothing that a pupil writes can add a line outside the margin, or reach th
     Ending.done(Value.of_text(trick).excerpt(1_000_000)),
     :failed(Problem { line: none, message: trick }),
   )
-  text = render(lesson_of([outcome(trick, trick, ending)]), 1_000_000)
+  text = render(lesson_of([outcome(trick, trick, ending)]), 1_000_000, 0)
   lines = text.lines()
   printed = trick.count("\n")
   expect lines.size == printed + 7 and lines[1..1 + printed].all(line => line.starts_with("|"))
@@ -98,4 +98,56 @@ test "no name makes a row that reads as one of the table's own, or as a classmat
 test "different names are never shown alike" (a: Text, b: Text) {
   other = each(b, label(a), "{a} ", "{a}\r")
   expect (label(a) == label(other)) == (a == other)
+}
+
+// Runs of these make lines of every length, with characters of every width.
+table Stroke | text: Str {
+  letter     | "x"
+  space      | " "
+  tab        | "\t"
+  line_break | "\n"
+  mark       | "+ "
+  accent     | "é"
+  ideograph  | "字"
+  emoji      | "🙂"
+  escape     | "\u{1b}"
+}
+
+type Scrawl = List<(Stroke, u8)> where it.size <= 6
+
+fn scrawled(scrawl: Scrawl) -> Text {
+  scrawl.map(((stroke, count)) => stroke.text.repeat(count)).join("")
+}
+
+fn width_on_screen(chars: [Char]) -> Int {
+  2 * chars.size + 6 * chars.count(char => char == '\t') - chars.count(char => char is ' '..='~')
+}
+
+type Screen = Int where 20 <= it <= 120
+
+test "whatever a pupil writes, each line fits the screen, is broken late and can be joined again" (
+  name: Scrawl,
+  words: Scrawl,
+  width: Screen,
+) {
+  text = scrawled(words)
+  ending = each(
+    Ending.done(Value.of_text(text).excerpt(500)),
+    :failed(Problem { line: none, message: text }),
+  )
+  lesson = lesson_of([outcome(scrawled(name), text, ending)])
+  shown = render(lesson, 500, width)
+  expect shown.replace("\n+ ", "") == render(lesson, 500, 0)
+
+  lines = shown.split('\n').map(line => line.char_list())
+  for at, line in lines {
+    expect width_on_screen(line) <= width
+    if line.starts_with(['+', ' ']) { expect width_on_screen(lines[at - 1] + [line[2]]) > width }
+  }
+}
+
+test "no name pushes a classmate's result more than 40 columns along" (name: Scrawl) {
+  pupils = [outcome("ani", "", :done(none)), outcome(scrawled(name), "", :done(none))]
+  (before, _) = spending(lesson_of(pupils)).lines()[1].cut_text("  done")
+  expect before.size <= 40
 }
