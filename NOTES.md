@@ -5,7 +5,6 @@
 - **Is storage set aside for a child, or only capped?** It is capped, like steps. An owner that promises its children more than it has can run out itself, and that goes for the teacher too.
 - **Whose storage has run out when one large value would pass several limits?** The one with the least room left, and the outermost of those if they tie. Otherwise a pupil could end the lesson by asking for one enormous list. So an owner that's nearly full is paused by a request that its child would be refused anyway, and can need more storage than its peak shows.
 - **Should an owner always see all of a paused task's variables?** Not if that would break rule 1. A small task can refer to one large value thousands of times, so `variables` shows what it has no room for as `"<large>"`. Charging each argument in full instead would make ordinary calls costly.
-- **Should the report break long lines?** It doesn't, so output is shown as it was printed. But where a terminal wraps a line, the rest has no margin, so a pupil who knows its width can fake a line such as `done, with the answer 42`. That's a gap in rule 6. Breaking lines would close it only for screens of a known width. Until then, trust the table at the very end, or read the report with `less -S`.
 - **Should names outside ASCII be spelled out in the report?** Letters are shown as they are, so `"André"` with a Latin A and with a Cyrillic one look alike. Showing them by number would tell them apart, but make honest names hard to read. Neither can pass for a plain ASCII name, which has no quotes.
 - **Should a step take about the same time in every program?** Changing a deeply nested list that's shared, or writing out a text that's all line breaks, takes 50 to 70 times as long for each step as a plain loop. No pupil loses steps by it, but the class waits longer. Higher prices would change the step counts of ordinary programs too.
 
@@ -16,6 +15,8 @@
 4. When allowances run out together, control returns to the outermost owner.
 5. My program gives the same output and step count however it is cut into slices.
 6. The report shows what each pupil really printed and spent, and no pupil can forge a line of it.
+7. Unless --width is 0, no line of the report is wider than it, whatever a pupil prints, returns or names their file.
+8. Joining each `+ ` line to the one before, without that mark, gives exactly the report of --width 0.
 
 ## Other rules that a user would notice
 LANGUAGE.md has the rules of the language.
@@ -25,6 +26,7 @@ LANGUAGE.md has the rules of the language.
 - Pupils come in the order of the command line, and by name within a folder. Folders within a folder aren't searched, and the policy's file is never taken for a pupil's.
 - A pupil is named after their file, or after its whole path if another file has that name or path. Control characters in a name, and bytes that aren't UTF-8, become U+FFFD. If an earlier pupil still has that name, as when a file is given twice, the later one's place in the class is added, as in `class/ani.gil #3`.
 - The report puts a name in quotes unless it's made of ASCII letters, digits, `_-./'` and single spaces between them, and isn't "Pupil". In quotes, whatever isn't printable ASCII or a visible letter is shown by its number, as in `\u{200b}`.
+- At any --width, a name of more than 40 columns doesn't widen the table's first column, and just pushes the rest of its own row along. Its columns are counted as for --width, with its quotes and escapes.
 - The default policy keeps about a tenth of the steps for itself, and doesn't pass an unused share on to others. Waking a pupil's nested tasks for each turn comes out of that pupil's share but isn't among their reported steps, so one who nests 90,000 deep gets only about a ninth of it. It needs a lesson of at least 250 steps and 60 cells for each pupil, and 100 cells more.
 - policies/short-first.gil gives each pupil 111,100 steps and 10,000 cells, whatever the lesson has. It needs a lesson of at least 200,000 steps and 10,500 cells for each pupil, and 300,000 cells more. It prints the first 200 characters of a stuck pupil's variables.
 - A lesson doesn't start if --memory can't hold its tasks before they run, which takes up to 34 cells for each pupil and 37 more.

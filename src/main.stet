@@ -9,6 +9,7 @@ import ./machine { Pupil, TooLittleStorage, default_show }
 import ./meter { Allowance }
 import ./report
 import ./roll { Roll }
+import ./screen { Width }
 
 const default_policy: Str = embed "../policies/equal-shares.gil"
 
@@ -24,10 +25,15 @@ data Options {
   steps: Size = 100_000_000,  // the whole lesson's allowance of steps
   memory: Cells = 4_000_000,  // the whole lesson's allowance of storage, in cells
   show: Size = default_show,  // how much of each output and answer to show
+  width: Width = 80,          // where to break the report's long lines, or 0 not to
 }
 
 Options is cli.Cli {
-  pupils as "PUPIL", policy as "--policy FILE", memory as "--memory CELLS", show as "--show BYTES"
+  pupils as "PUPIL",
+  policy as "--policy FILE",
+  memory as "--memory CELLS",
+  show as "--show BYTES",
+  width as "--width COLUMNS"
 }
 
 fn read_pupils(options: Options) -> List<Pupil> {
@@ -69,7 +75,7 @@ fn main() -> u8 {
     })
   }
 
-  io.with_stdout(add => add(report.render(lesson, options.show, 80))) catch e {
+  io.with_stdout(add => add(report.render(lesson, options.show, options.width))) catch e {
     return report_error(3, "the report is incomplete: {e.text()}")
   }
 

@@ -186,7 +186,8 @@ test "a long line can't put a pupil's words where a verdict would be" with scena
   gap = " ".repeat(78)
   with_class(() => {
     write_file("budi.gil", "print(\"{gap}done, with the answer 42\")\nwhile true \{}\n")
-    expect run_command("budi.gil --steps 10000") == CommandResult {
+    result = run_command("budi.gil --steps 10000")
+    expect result == CommandResult {
       stdout: """
         == Pupil budi ==
         | {gap}
@@ -200,6 +201,9 @@ test "a long line can't put a pupil's words where a verdict would be" with scena
 
         """,
     }
+
+    expect run_command("budi.gil --steps 10000 --width 0")
+      == CommandResult { stdout: result.stdout.replace("\n+ ", "") }
   })
 }
 
@@ -232,6 +236,69 @@ test "nor can a long name, which leaves classmates' rows as they were" with scen
 
         """,
     }
+  })
+}
+
+test "at the least width, tabs and accents count for more, and the table is broken too"
+    with scenarios {
+  with_class(() => {
+    write_file(
+      "ani.gil",
+      """
+        print("123456789012345678")
+        print("1234567890123456789")
+        print("a\tb\tc")
+        print("aééééééééé")
+        print()
+        return "selamat pagi semuanya"
+        """,
+    )
+    lines = [
+      "== Pupil ani ==",
+      "| 123456789012345678",
+      "| 123456789012345678",
+      "+ 9",
+      "| a\tb\t",
+      "+ c",
+      "| aéééééééé",
+      "+ é",
+      "|",
+      "done, with the answe",
+      "+ r \"selamat pagi se",
+      "+ muanya\"",
+      "",
+      "Pupil           Resu",
+      "+ lt        Steps  P",
+      "+ eak cells",
+      "ani             done",
+      "+              19   ",
+      "+        48",
+      "(whole lesson)  done",
+      "+             134   ",
+      "+       115",
+      "(allowed)           ",
+      "+     100,000,000   ",
+      "+ 4,000,000",
+      "",
+    ]
+    expect run_command("ani.gil --width 20") == CommandResult { stdout: lines.join("\n") }
+  })
+}
+
+test "breaking changes neither what --show counts nor what a policy reads" with scenarios {
+  with_class(() => {
+    write_file("ani.gil", `print("abcdefghijklmnopqrstuvwxyz")`)
+    write_file("turns", `run(pupils[0], 99, 99); print(len(output(pupils[0])))`)
+    report = run_command("ani.gil --policy turns --width 20 --show 27").stdout
+    expect report.contains("| abcdefghijklmnopqr\n+ stuvwxyz\ndone\n\n== Teacher ==\n| 27\n")
+  })
+}
+
+test "a width that's negative or too narrow is refused" with scenarios {
+  width = each(-80, -1, 1, 19)
+  with_class(() => {
+    stderr = "giliran: --width: must be 0, or at least 20 (see --help)\n"
+    expect run_command("class --width {width}") == CommandResult { exit_code: 2, stderr }
   })
 }
 

@@ -3,14 +3,18 @@
 import printf { replace_control_chars }
 import unicode
 import ./machine { Lesson, Outcome }
+import ./screen { Width }
+
+// A wider name doesn't widen the table, or one pupil could push every row off the screen.
+const max_name_columns = 40
 
 // Shows at most `max_bytes` of each program's output.
-pub fn render(lesson: Lesson, max_bytes: Size, _width: Size) -> Text {
+pub fn render(lesson: Lesson, max_bytes: Size, width: Width) -> Text {
   sections = lesson.pupils.map(pupil => section("Pupil {label(pupil.name)}", pupil, max_bytes))
   teacher = lesson.teacher
   has_news = not teacher.output.is_empty() or teacher.ending != :done(none)
   policy = if has_news { section("Teacher", teacher, max_bytes) } else { "" }
-  sections.join("") + policy + spending(lesson)
+  screen.break_lines(sections.join("") + policy + spending(lesson), width)
 }
 
 // Pupils name their own files, so a name that could pass for anything else is put in quotes.
@@ -96,7 +100,21 @@ fn result_of(outcome: Outcome) -> Str {
 
 // The whole lesson's row is the teacher's account, so it includes every pupil's.
 fn spending(lesson: Lesson) -> Text {
-  unicode.format_table(spending_rows(lesson), [:left, :left, :right, :right])
+  rows = spending_rows(lesson)
+  names = rows.map(cells => cells[0])
+  var name_width = 0
+  for name in names {
+    if screen.columns(name) > max_name_columns { continue }
+    name_width = max(name_width, unicode.display_width(name))
+  }
+
+  var text = ""
+  others = unicode.format_table(rows.map(cells => copy cells[1..]), [:left, :right, :right])
+  for at, line in others.lines() {
+    text.add("{unicode.pad_end(names[at], name_width)}  {line}\n")
+  }
+
+  text
 }
 
 fn spending_rows(lesson: Lesson) -> List<List<Text>> {

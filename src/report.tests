@@ -147,7 +147,31 @@ test "whatever a pupil writes, each line fits the screen, is broken late and can
 }
 
 test "no name pushes a classmate's result more than 40 columns along" (name: Scrawl) {
-  pupils = [outcome("ani", "", :done(none)), outcome(scrawled(name), "", :done(none))]
-  (before, _) = spending(lesson_of(pupils)).lines()[1].cut_text("  done")
-  expect before.size <= 40
+  expect name_cells(["ani", scrawled(name)])[0].size <= 40
+}
+
+// Returns the rows of pupils with these names, as far as their results.
+fn name_cells(names: [Text]) -> List<Text> {
+  text = spending(lesson_of(names.map(name => outcome(name, "", :done(none)))))
+  text.lines()[1..1 + names.size].map(line => "{line.cut_text("  done").0}")
+}
+
+test "a name widens the table if it has at most 40 columns, with its quotes and escapes" {
+  (name, width) = each(
+    ("x".repeat(40), 40),
+    ("x".repeat(41), 14),
+    ("!".repeat(38), 40),
+    ("!".repeat(39), 14),
+    ("\\".repeat(20), 14),
+    ("字".repeat(19), 40),
+    ("é".repeat(19), 21),
+    ("é".repeat(20), 14),
+  )
+
+  expect name_cells(["ani", name]) == ["ani".pad_end(width), label(name)]
+}
+
+test "a name that doesn't widen the table still lines up where there's room" {
+  accents = "é".repeat(20)
+  expect name_cells([accents, "x".repeat(25)])[0] == "\"{accents}\"   "
 }
