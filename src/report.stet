@@ -10,6 +10,8 @@ const max_name_columns = 40
 
 // Shows at most `max_bytes` of each program's output.
 pub fn render(lesson: Lesson, max_bytes: Size, width: Width) -> Text {
+  claim width == 0 or screen.fits(result, width)
+
   sections = lesson.pupils.map(pupil => section("Pupil {label(pupil.name)}", pupil, max_bytes))
   teacher = lesson.teacher
   has_news = not teacher.output.is_empty() or teacher.ending != :done(none)
