@@ -1,12 +1,7 @@
 # Notes
 
 ## Open questions
-- **Should the language's words and messages be in Indonesian?** The spec doesn't say. They are in English, as in the languages that pupils go on to. Texts and comments may be in any language.
-- **Is storage set aside for a child, or only capped?** It is capped, like steps. An owner that promises its children more than it has can run out itself, and that goes for the teacher too.
-- **Whose storage has run out when one large value would pass several limits?** The one with the least room left, and the outermost of those if they tie. Otherwise a pupil could end the lesson by asking for one enormous list. So an owner that's nearly full is paused by a request that its child would be refused anyway, and can need more storage than its peak shows.
-- **Should an owner always see all of a paused task's variables?** Not if that would break rule 1. A small task can refer to one large value thousands of times, so `variables` shows what it has no room for as `"<large>"`. Charging each argument in full instead would make ordinary calls costly.
-- **Should names outside ASCII be spelled out in the report?** Letters are shown as they are, so `"André"` with a Latin A and with a Cyrillic one look alike. Showing them by number would tell them apart, but make honest names hard to read. Neither can pass for a plain ASCII name, which has no quotes.
-- **Should a step take about the same time in every program?** Changing a deeply nested list that's shared, or writing out a text that's all line breaks, takes 50 to 70 times as long for each step as a plain loop. No pupil loses steps by it, but the class waits longer. Higher prices would change the step counts of ordinary programs too.
+None.
 
 ## Rules that must always hold
 1. One pupil's program can't spoil the lesson for the others, whether it loops forever, hoards storage, prints without end or makes no sense. However large their file is, the class still gets its report.
@@ -20,12 +15,15 @@
 
 ## Other rules that a user would notice
 LANGUAGE.md has the rules of the language.
+- The language's words and messages are in English. Texts and comments may be in any language.
+- A child's storage is capped, and isn't set aside. So an owner that promises more than it has can run out itself, even the teacher.
+- Since the least room runs out first, an owner that's nearly full is paused by a request that its child would be refused anyway. It can then need more storage than its peak shows.
 - A pupil's file that's over the limit in README.md fails with `the file has more than 12,000 bytes; see --memory`, giving that lesson's limit, rounded down. At 1,000,000 there's no `; see --memory`.
 - The policy's file may have 1,000,000 bytes whatever --memory is, and any program's brackets and blocks may nest 200 deep. In `grid[y][x] = 1`, each index counts as a level. The spec gives no such limits, but compiling isn't paid for in steps, so rule 1 needs them. Tasks, calls and lists nest as deeply as storage allows.
 - A pupil's file that has a syntax error, is too large, isn't UTF-8 or can't be read fails only that pupil. So does a pipe, a broken link, a link inside a folder, or a folder whose name ends in `.gil` (unless it's given as `name.gil/`). A name on the command line that doesn't exist stops the lesson from starting.
 - Pupils come in the order of the command line, and by name within a folder. Folders within a folder aren't searched, and the policy's file is never taken for a pupil's.
 - A pupil is named after their file, or after its whole path if another file has that name or path. Control characters in a name, and bytes that aren't UTF-8, become U+FFFD. If an earlier pupil still has that name, as when a file is given twice, the later one's place in the class is added, as in `class/ani.gil #3`.
-- The report puts a name in quotes unless it's made of ASCII letters, digits, `_-./'` and single spaces between them, and isn't "Pupil". In quotes, whatever isn't printable ASCII or a visible letter is shown by its number, as in `\u{200b}`.
+- The report puts a name in quotes unless it's made of ASCII letters, digits, `_-./'` and single spaces between them, and isn't "Pupil". In quotes, printable ASCII and the visible letters of any alphabet are shown as they are, and anything else by its number, as in `\u{200b}`.
 - At any --width, a name of more than 40 columns doesn't widen the table's first column, and just pushes the rest of its own row along. Its columns are counted as for --width, with its quotes and escapes.
 - The default policy keeps about a tenth of the steps for itself, and doesn't pass an unused share on to others. Waking a pupil's nested tasks for each turn comes out of that pupil's share but isn't among their reported steps, so one who nests 90,000 deep gets only about a ninth of it. It needs a lesson of at least 250 steps and 60 cells for each pupil, and 100 cells more.
 - policies/short-first.gil gives each pupil 111,100 steps and 10,000 cells, whatever the lesson has. It needs a lesson of at least 200,000 steps and 10,500 cells for each pupil, and 300,000 cells more. It prints the first 200 characters of a stuck pupil's variables.
