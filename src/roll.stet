@@ -47,7 +47,10 @@ fn is_policy(stat: io.Stat, policy: io.Stat?) -> Bool {
 
 // Reads the files, for a lesson that has `memory` cells.
 pub fn Roll.pupils(self, memory: Size) -> List<Pupil> {
-  claim result.size == @found.size
+  claim result.size == @found.size and every at, pupil in result {
+    every other in 0..at { result[other].name != pupil.name }
+  }
+
   claim result.sum(pupil => pupil.source.size()) <= max(memory, 10_000 * result.size)
 
   sources = @found.map(file => file.location.source(source_limit(memory, @found.size)))
