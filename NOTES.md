@@ -12,6 +12,9 @@ None.
 6. The report shows what each pupil really printed and spent, and no pupil can forge a line of it.
 7. Unless --width is 0, no line of the report is wider than it, whatever a pupil prints, returns or names their file.
 8. Joining each `+ ` line to the one before, without that mark, gives exactly the report of --width 0.
+9. A check passes only if that pupil's code really gave that answer or output within the check's allowance.
+10. Once judged, a verdict depends only on the pupil's file and that check with its allowance: never on the policy, the slices, classmates or other checks.
+11. Whatever a check uses counts against its pupil and the lesson.
 
 ## Other rules that a user would notice
 LANGUAGE.md has the rules of the language.
@@ -21,7 +24,7 @@ LANGUAGE.md has the rules of the language.
 - A pupil's file that's over the limit in README.md fails with `the file has more than 12,000 bytes; see --memory`, giving that lesson's limit, rounded down. At 1,000,000 there's no `; see --memory`.
 - The policy's file may have 1,000,000 bytes whatever --memory is, and any program's brackets and blocks may nest 200 deep. In `grid[y][x] = 1`, each index counts as a level. The spec gives no such limits, but compiling isn't paid for in steps, so rule 1 needs them. Tasks, calls and lists nest as deeply as storage allows.
 - A pupil's file that has a syntax error, is too large, isn't UTF-8 or can't be read fails only that pupil. So does a pipe, a broken link, a link inside a folder, or a folder whose name ends in `.gil` (unless it's given as `name.gil/`). A name on the command line that doesn't exist stops the lesson from starting.
-- Pupils come in the order of the command line, and by name within a folder. Folders within a folder aren't searched, and the policy's file is never taken for a pupil's.
+- Pupils come in the order of the command line, and by name within a folder. Folders within a folder aren't searched, and the files of the policy and the checks are never taken for a pupil's.
 - A pupil is named after their file, or after its whole path if another file has that name or path. Control characters in a name, and bytes that aren't UTF-8, become U+FFFD. If an earlier pupil still has that name, as when a file is given twice, the later one's place in the class is added, as in `class/ani.gil #3`.
 - The report puts a name in quotes unless it's made of ASCII letters, digits, `_-./'` and single spaces between them, and isn't "Pupil". In quotes, printable ASCII and the visible letters of any alphabet are shown as they are, and anything else by its number, as in `\u{200b}`.
 - At any --width, a name of more than 40 columns doesn't widen the table's first column, and just pushes the rest of its own row along. Its columns are counted as for --width, with its quotes and escapes.
@@ -31,3 +34,9 @@ LANGUAGE.md has the rules of the language.
 - A pupil who was given no steps is reported as "never ran". One who was running when the lesson ran out is reported as out of whatever the lesson was. One whose task the policy discarded is reported as they stood then.
 - An answer that's longer than --show is cut, and the report doesn't say by how much.
 - In the report, control characters other than tabs are shown as U+FFFD.
+- In the checks, numbers, texts and lists are spelled as in a program, so `1_000` and `[1,]` will do, and -9223372036854775808 is too large. A number may have one minus sign. Lists may nest to any depth. Only a text may follow `prints`, and `allow` needs both `steps` and `cells`, in that order.
+- Before a `(`, `program` and `allow` name a pupil's function like any other. A builtin isn't a pupil's function.
+- A check's storage, with its arguments in full, has to fit its pupil's allowance before it starts. If it doesn't fit the check's own, it's judged at once as `out of memory`, with no line. One that's allowed no steps is judged as `never ran`.
+- A check that ends on its pupil's last step is judged, and so is one that can't be called or doesn't fit once its 9 steps are paid.
+- A check is only judged `out of memory` as it runs if its pupil has more room left than it has. Otherwise the pupil runs out, and their later checks wait too. That happens with the default 10,000 cells under policies/short-first.gil.
+- The 200 bytes of a call count its name and all its arguments together. A printed line in a check's reason is written, and cut, as a text is.
