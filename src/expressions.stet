@@ -125,15 +125,7 @@ fn Compiler.primary(edit self) {
   if @next_builtin() is some(builtin) { return @builtin_call(builtin) }
   if @next() is :name(_) { return @named_value() }
 
-  constant: Value = match @next() {
-    :number(number) => :number(number)
-    :text(text) => Value.of_text(text)
-    :mark(:true_word) => :truth(true)
-    :mark(:false_word) => :truth(false)
-    :mark(:nothing_word) => :nothing
-    else => fail @unexpected("a value")
-  }
-
+  constant = @next().constant() else fail @unexpected("a value")
   @at += 1
   @emit(:constant(constant))
 }

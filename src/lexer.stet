@@ -1,5 +1,6 @@
 // Splits a program's source into tokens.
 import scan
+import ./value { Value }
 
 // Keywords and punctuation. Where one symbol begins another, the longer comes first.
 pub table Mark  | text: Str {
@@ -57,6 +58,18 @@ pub fn Kind.describe(self) -> Text {
     :mark(mark) => "'{mark.text}'"
     :end_of_line => "the end of the line"
     :end_of_file => "the end of the file"
+  }
+}
+
+// Returns the value that a token stands for by itself.
+pub fn Kind.constant(self) -> Value? {
+  match self {
+    :number(number) => :number(number)
+    :text(text) => Value.of_text(text)
+    :mark(:true_word) => :truth(true)
+    :mark(:false_word) => :truth(false)
+    :mark(:nothing_word) => :nothing
+    else => none
   }
 }
 
