@@ -33,15 +33,18 @@ type Body {
 // `slots` is how many are in scope at `start`, and `exits` are the jumps out of the loop.
 data Loop { start: Int, slots: Int, exits: List<Int> }
 
-// Returns the program's functions, which values refer to by their positions, counted from `first`.
-// The first is the top level, which takes the given parameters.
-pub fn compile(source: Str, first: Int = 0, parameters: [Str] = []) -> List<Function> {
+pub data Program { functions: List<Function>, function_numbers: Map<Text, Int> }
+
+// Values refer to the program's functions by their positions, counted from `first`. The first is
+// the top level, which takes the given parameters.
+pub fn compile(source: Str, first: Int = 0, parameters: [Str] = []) -> Program {
   tokens = lexer.tokenize(source)
   var compiler = Compiler { function_numbers: number_functions(tokens, first + 1), tokens }
   for name in parameters { compiler.declare_parameter(name) }
   compiler.statements()
   if compiler.next() != :end_of_file { fail compiler.unexpected("a statement") }
-  [compiler.finish_function(Body {})] + compiler.functions
+  functions = [compiler.finish_function(Body {})] + compiler.functions
+  Program { functions, function_numbers: compiler.function_numbers }
 }
 
 // Numbers the functions in advance, so that one can be used above its definition.

@@ -6,7 +6,7 @@ import ./value { Mistake }
 data Outcome { answer: Text, steps: Int = 0, peak_cells: Int = 0 }
 
 fn run(source: Str) -> Outcome {
-  functions = compiler.compile(source) catch SyntaxError(error) {
+  functions = (compiler.compile(source).functions) catch SyntaxError(error) {
     return Outcome { answer: "line {error.line}: {error.message}" }
   }
 

@@ -18,16 +18,33 @@ pub spec fn Source.size(self) -> Int {
 
 pub data Pupil { name: Text, source: Source }
 
-// A program that returned `nothing` has no answer.
-pub type Ending = done(answer: Excerpt?) | failed(Problem) | unfinished(lacks: Resource, line: Int)
+// A program that returned `nothing` has no answer, and a pupil who is between checks has no line.
+pub type Ending = done(answer: Excerpt?) | failed(Problem) | unfinished(lacks: Resource, line: Int?)
 
 // How one program fared. Its output and account include those of all the tasks that it started.
-pub data Outcome { name: Text, output: Text, ending: Ending, account: Account }
+pub data Outcome {
+  name: Text,
+  output: Text,
+  ending: Ending,
+  account: Account,
+  verdicts: List<Verdict> = [],  // of the first checks, as far as they were judged
+}
 
-pub data Lesson { allowance: Allowance, teacher: Outcome, pupils: List<Outcome> }
+pub data Lesson {
+  allowance: Allowance,
+  teacher: Outcome,
+  pupils: List<Outcome>,
+  checks: List<Check> = [],
+}
 
 // The place of the teacher or a pupil. It outlasts their task, which a policy may discard.
-type Seat { name: Text, task: TaskId, output: Text = "", result: (Ending, Account)? = none }
+type Seat {
+  name: Text,
+  task: TaskId,
+  output: Text = "",
+  verdicts: List<Verdict> = [],
+  result: (Ending, Account)? = none,
+}
 
 // The tasks of the teacher and the pupils take `needed` cells before any of them has run.
 pub data TooLittleStorage { needed: Int }
@@ -38,6 +55,7 @@ pub fn run_lesson(
   pupils: [Pupil],
   allowance: Allowance,
   max_answer_bytes: Size = default_show,
+  checks: [Check] = [],
 ) -> Lesson {
   // The whole lesson is never reported as using more than it was allowed.
   claim if succeeds {
@@ -46,7 +64,7 @@ pub fn run_lesson(
       and result.teacher.account.peak_cells <= allowance.cells
   }
 
-  var machine = Machine.new(policy, pupils, allowance, max_answer_bytes)
+  var machine = Machine.new(policy, pupils, allowance, max_answer_bytes, checks)
   needed = machine.tasks.at(machine.teacher()).account.cells
   if needed > allowance.cells { fail TooLittleStorage { needed } }
 
@@ -60,6 +78,7 @@ fn Machine.new(
   pupils: [Pupil],
   allowance: Allowance,
   max_answer_bytes: Size = default_show,
+  checks: [Check] = [],
 ) -> Machine {
   claim if succeeds {
     result.seats.last() is some(seat)
@@ -70,7 +89,8 @@ fn Machine.new(
   }
 
   parameters = policy_parameters.map(name => name[..])
-  var machine = Machine { functions: compiler.compile(policy, 0, parameters), max_answer_bytes }
+  program = compiler.compile(policy, 0, parameters)
+  var machine = Machine { functions: program.functions, max_answer_bytes, checks }
   var ids = List<TaskId>()
   for pupil in pupils {
     life = machine.load(pupil.source)
@@ -96,12 +116,17 @@ fn Machine.load(edit self, source: Source) -> Life {
     :unreadable(reason) => :failed(Problem { line: none, message: reason })
     :text(text) => {
       first = @functions.size
-      @functions.append(compiler.compile(text, first) catch error {
+      program = compiler.compile(text, first) catch error {
         message = error.message.first_bytes(max_message_bytes)
         return :failed(Problem { line: error.line, message })
-      })
+      }
 
-      :unfinished(Computation.new(first, []))
+      @functions.append(program.functions)
+      if @checks.is_empty() {
+        :unfinished(Computation.new(first, []))
+      } else {
+        :marking(Marking.new(@checks, first, program.function_numbers))
+      }
     }
   }
 }
@@ -123,14 +148,17 @@ fn Machine.record(edit self, id: TaskId, task: Task) {
 
   if @seats[task.seat].task != id { return }
 
-  ending: Ending = match task.life {
-    :unfinished(computation) => :unfinished(task.lacks, computation.line(@functions))
+  @seats[task.seat].result = (@ending(task), task.account)
+}
+
+fn Machine.ending(self, task: Task) -> Ending {
+  match task.life {
+    :unfinished(_) | :marking(_) =>
+      :unfinished(task.lacks, @inspected(task).line_number(@functions))
     :done(:nothing) => :done(none)
     :done(answer) => :done(answer.excerpt(@max_answer_bytes))
     :failed(problem) => :failed(problem)
   }
-
-  @seats[task.seat].result = (ending, task.account)
 }
 
 fn Machine.into_lesson(take self, allowance: Allowance) -> Lesson {
@@ -148,9 +176,15 @@ fn Machine.into_lesson(take self, allowance: Allowance) -> Lesson {
     }
 
     (ending, account) = seat.result else panic("every task descends from the teacher")
-    outcomes.push(Outcome { name: seat.name, output: seat.output, ending, account })
+    outcomes.push(Outcome {
+      name: seat.name,
+      output: seat.output,
+      ending,
+      account,
+      verdicts: seat.verdicts,
+    })
   }
 
   teacher = outcomes.remove(outcomes.size - 1)
-  Lesson { allowance, teacher, pupils: outcomes }
+  Lesson { allowance, teacher, pupils: outcomes, checks: @checks }
 }

@@ -52,6 +52,7 @@ fn Machine.recount_slots(self, slots: [Slot]) -> Int {
 fn Machine.recount(self, task: Task) -> Int {
   32 + match task.life {
     :unfinished(computation) => @recount_slots(computation.stack.slots)
+    :marking(_) => 1
     :done(answer) => recount(answer)
     :failed(_) => 0
   }

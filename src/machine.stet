@@ -1,15 +1,17 @@
 // Runs a tree of tasks. A task is a computation together with its account, and its owner is the
 // task that started it. Only the last task in the chain takes steps: each of the others is in the
 // middle of a `run` of the next.
-part services, lesson, terms, resuming
+part services, lesson, marking, terms, resuming
 
 import idmap { IdMap }
+import ./checks { Check }
 import ./code { Function, Service }
 import ./compiler
 import ./computation { Computation, callable }
 import ./meter { Allowance, Meter, Resource, Shortage }
 import ./stack { Slot, Stalled }
 import ./value { Excerpt, Mistake, Value, cells_for_bytes, cells_per_step, mistake }
+import ./verdict { Verdict, judge }
 
 // What a task takes apart from its values, so that idle children aren't free.
 const task_cells = 32
@@ -21,7 +23,7 @@ pub data Account { steps: Int = 0, cells: Int, peak_cells: Int }
 
 pub data Problem { line: Int?, message: Text }
 
-type Life = unfinished(Computation) | done(Value) | failed(Problem)
+type Life = unfinished(Computation) | marking(Marking) | done(Value) | failed(Problem)
 
 pub type Task {
   life: Life,
@@ -42,6 +44,7 @@ data Interrupted { child: TaskId, rest: Allowance, depth: Int }
 type Machine {
   functions: List<Function>,
   max_answer_bytes: Size,  // how much of a whole program's answer is kept for the report
+  checks: List<Check>,     // With none, the pupils' programs just run.
   tasks: IdMap<Task> = IdMap.new(),
   chain: List<TaskId> = [],  // one for each of the meter's levels
   meter: Meter = Meter.new(),
@@ -54,10 +57,13 @@ type Machine {
 fn Life.cells(self) -> Int {
   task_cells + match self {
     :unfinished(computation) => computation.stack.cells
+    :marking(_) => marking_cells
     :done(answer) => answer.cells()
     :failed(_) => 0
   }
 }
+
+fn Life.has_ended(self) -> Bool { self is :done(_) | :failed(_) }
 
 fn Task.new(take life: Life, seat: Int) -> Task {
   cells = life.cells()
@@ -65,7 +71,7 @@ fn Task.new(take life: Life, seat: Int) -> Task {
 }
 
 fn Task.computation(self) -> edit Computation {
-  :unfinished(computation) = edit @life else panic("only an unfinished task joins the chain")
+  :unfinished(computation) = edit @life else panic("only an unfinished task has operations to do")
   computation
 }
 
@@ -103,7 +109,8 @@ fn Machine.run(edit self, allowance: Allowance) {
   }
 }
 
-// Runs the last task in the chain until it finishes or has been given one service.
+// Runs the last task in the chain until it finishes, has been given one service or has passed one
+// stage of a check.
 fn Machine.work(edit self) {
   claim @carries_on_from(old self) and (succeeds or not @chain.is_empty())
   claim if fails Stalled(stalled) { @meter.is_short(stalled.wanted) }
@@ -113,6 +120,7 @@ fn Machine.work(edit self) {
   // A stalled operation isn't tried again until it will fit, since only one try was paid for.
   if not @meter.has_room(task.wanted) { fail Stalled { wanted: task.wanted } }
   task.wanted = 0
+  if task.life is :marking(_) { return @mark() }
 
   match task.computation().advance(@functions, edit @meter) {
     :finished => @finish(:done(task.computation().stack.peek(0)))
@@ -126,7 +134,7 @@ fn Machine.wake(edit self, id: TaskId, allowance: Allowance) -> Bool {
   require @tasks.at(id).level is none
 
   claim (old @tasks).get(id) is some(task)
-    and result == (task.life is :unfinished(_) and task.account.cells <= allowance.cells)
+    and result == (not task.life.has_ended() and task.account.cells <= allowance.cells)
   claim identical(@seats, old @seats) and @meter.clock == old @meter.clock
   claim @meter.agrees_with(old @meter, (old @chain).size) and (old @chain).is_prefix_of(@chain)
   claim every other in old @chain { identical(@tasks.get(other), (old @tasks).get(other)) }
@@ -136,13 +144,13 @@ fn Machine.wake(edit self, id: TaskId, allowance: Allowance) -> Bool {
   } else {
     @chain == old @chain and (old @tasks).get(id) is some(was) and identical(@tasks.at(id), Task {
       ..was,
-      lacks: if was.life is :unfinished(_) { :memory } else { was.lacks },
+      lacks: if was.life.has_ended() { was.lacks } else { :memory },
     })
   }
 
   spec before = self
   edit task = @tasks.at(id)
-  if task.life is not :unfinished(_) { return false }
+  if task.life.has_ended() { return false }
   if task.account.cells > allowance.cells {
     task.lacks = :memory
     return false
@@ -209,7 +217,7 @@ fn Machine.pause(edit self, wanted: Int) {
 
   shortage = @meter.shortage(wanted) else panic("a task only stalls when an allowance runs out")
   @running().wanted = wanted
-  @running().computation().trim()
+  if edit @running().life is :unfinished(computation) { computation.trim() }
 
   paused = @chain[shortage.level]
   @set_aside(shortage)

@@ -83,11 +83,8 @@ fn verdict(outcome: Outcome) -> Text {
     } else {
       "{result}: {problem.message}"
     }
-    :unfinished(_, line) => if outcome.account.steps == 0 {
-      result
-    } else {
-      "{result} at line {line}"
-    }
+    :unfinished(_, some(line)) if outcome.account.steps > 0 => "{result} at line {line}"
+    :unfinished(_, _) => result
   }
 }
 

@@ -14,7 +14,7 @@ pub fn resumes_as_it_stood(
   spec before = machine
   shortage = machine.meter.shortage(wanted) else return proof_only(true)
   paused = machine.chain[shortage.level]
-  if machine.tasks.at(paused).life is not :unfinished(_) { panic("an ended task leaves the chain") }
+  if machine.tasks.at(paused).life.has_ended() { panic("an ended task leaves the chain") }
 
   machine.pause(wanted)
   if not machine.wake(paused, allowance) {

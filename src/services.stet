@@ -84,8 +84,8 @@ fn Machine.finding(self, service: Service, arguments: [Value]) -> Value {
     :problem => @subject(arguments).problem()
     :steps => :number(@subject(arguments).account.steps)
     :memory => :number(@subject(arguments).account.cells)
-    :line => @subject(arguments).line(@functions)
-    :variables => @subject(arguments).variables(@functions)
+    :line => @inspected(@subject(arguments)).line(@functions)
+    :variables => @inspected(@subject(arguments)).variables(@functions)
     :name => Value.of_text(@pupil_seat(arguments).name)
     :output => Value.of_text(@pupil_seat(arguments).output)
     :print | :start | :run | :discard => panic("`serve` carries these out")
@@ -97,7 +97,7 @@ fn Machine.work_for(self, service: Service, arguments: [Value]) -> Int {
     :print => arguments.sum(argument => argument.cells())
     :start => task_cells
     :run => @work_on_child(arguments[0], task => task.waking_work())
-    :variables => @work_on_child(arguments[0], task => task.listing_work())
+    :variables => @work_on_child(arguments[0], task => @inspected(task).listing_work())
     :output => @work_on_child(arguments[0], task => cells_for_bytes(@seats[task.seat].output.size))
     :discard | :my_steps | :name | :status | :answer | :problem | :steps | :memory | :line => 0
   }
@@ -208,6 +208,8 @@ fn Machine.begin_run(edit self, arguments: [Value]) {
 }
 
 fn Machine.complete_run(edit self, child: TaskId) {
+  // It has no stack, and will judge the child instead.
+  if @running().life is :marking(_) { return }
   @reply_in_place(Service.run.least_arguments, Slot.borrowed(@tasks.at(child).status()))
 }
 
@@ -226,7 +228,7 @@ fn Machine.discard(edit self, child: TaskId) {
 
 fn Task.status(self) -> Value {
   Value.of_text(match @life {
-    :unfinished(_) => "needs {@lacks.name}"
+    :unfinished(_) | :marking(_) => "needs {@lacks.name}"
     :done(_) => "done"
     :failed(_) => "failed"
   })
@@ -242,10 +244,14 @@ fn Task.problem(self) -> Value {
 }
 
 fn Task.line(self, functions: [Function]) -> Value {
+  if @line_number(functions) is some(line) { :number(line) } else { :nothing }
+}
+
+fn Task.line_number(self, functions: [Function]) -> Int? {
   match @life {
-    :unfinished(computation) => :number(computation.line(functions))
-    :done(_) => :nothing
-    :failed(problem) => if problem.line is some(line) { :number(line) } else { :nothing }
+    :unfinished(computation) => computation.line(functions)
+    :marking(_) | :done(_) => none
+    :failed(problem) => problem.line
   }
 }
 

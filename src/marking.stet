@@ -1,0 +1,96 @@
+// When a lesson has checks, a pupil's task runs no code of its own. It starts each check as a
+// child, so checks are charged, paused and resumed just as other tasks are.
+part of machine
+
+const steps_per_check = 9
+const marking_cells = 1  // its place among the checks
+
+// `functions` has the one that each check calls, or none if the pupil didn't write it.
+data Marking { functions: List<Int?>, stage: Stage = :paying(steps_per_check) }
+
+// Which check it's at is told by the number of verdicts in the pupil's seat.
+type Stage = paying(owed: Int) | under_way(check: TaskId, output_from: Int)
+
+fn Marking.new(checks: [Check], top_level: Int, numbers: Map<Text, Int>) -> Marking {
+  functions: List<Int?> = checks.map(check => match check.subject {
+    :program => top_level
+    :call(name, _) => numbers.get(name)
+  })
+
+  Marking { functions }
+}
+
+fn Task.marking(self) -> edit Marking {
+  :marking(marking) = edit @life else panic("only a pupil's task goes through the checks")
+  marking
+}
+
+fn Task.check_under_way(self) -> TaskId? {
+  if @life is :marking(marking) and marking.stage is :under_way(check, _) { check } else { none }
+}
+
+// Whoever looks inside a pupil's task finds the check that's under way, if there is one.
+fn Machine.inspected(self, task: Task) -> read Task {
+  if task.check_under_way() is some(check) { @tasks.at(check) } else { task }
+}
+
+// Takes the running pupil on to their next stage. They only get control back from a check if it
+// has ended or is the outermost to run out, and then judging it needs neither a step nor a cell.
+fn Machine.mark(edit self) {
+  at = @seats[@running().seat].verdicts.size
+  match copy @running().marking().stage {
+    :paying(owed) => {
+      rest = owed - @meter.pay(owed)
+      @running().marking().stage = :paying(rest)
+      if rest > 0 { fail Stalled { wanted: 0 } }
+      @begin_check(at)
+    }
+    :under_way(check, output_from) => @end_check(at, check, output_from)
+  }
+}
+
+fn Machine.begin_check(edit self, at: Int) {
+  computation = first_call(@checks[at], @running().marking().functions[at], @functions) catch made {
+    return @give_verdict(:not_done(:failed(Problem { line: none, message: made.message }), 0))
+  }
+
+  seat = @running().seat
+  task = Task.new(:unfinished(computation), seat)
+  if not @meter.hold(task.account.cells) { fail Stalled { wanted: task.account.cells } }
+
+  check = @tasks.add(task)
+  edit pupil = @tasks.at(@running_id())
+  pupil.children.add(check)
+  pupil.marking().stage = :under_way(check, @seats[seat].output.size)
+  _ = @wake(check, @checks[at].allowance)  // If it's too large to run, it's judged next.
+}
+
+fn first_call(check: Check, function: Int?, functions: [Function]) -> Computation {
+  number = function else fail mistake("there is no such function")
+  :call(_, arguments) = check.subject else return Computation.new(number, [])
+  Computation.new(callable(:function(number), arguments.size, functions), arguments)
+}
+
+fn Machine.end_check(edit self, at: Int, check: TaskId, output_from: Int) {
+  task = @tasks.at(check)
+  verdict: Verdict = if task.life is :done(answer) {
+    judge(@checks[at].expected, answer, @seats[@running().seat].output[output_from..])
+  } else {
+    :not_done(@ending(task), task.account.steps)
+  }
+
+  _ = @running().children.swap_remove(check)
+  freed = @remove_tree(check)
+  if not @meter.hold(-freed) { panic("giving storage back needs no room") }
+  @give_verdict(verdict)
+}
+
+fn Machine.give_verdict(edit self, take verdict: Verdict) {
+  seat = @running().seat
+  @seats[seat].verdicts.push(verdict)
+  if @seats[seat].verdicts.size == @checks.size {
+    @finish(:done(:nothing))
+  } else {
+    @running().marking().stage = :paying(steps_per_check)
+  }
+}

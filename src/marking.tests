@@ -1,0 +1,85 @@
+import ./checks
+
+const ample = Allowance { steps: 1_000_000, cells: 100_000 }
+const one_by_one = `for pupil in pupils { run(pupil, 99_999, 20_000) }`
+
+fn marked(exercise: Str, sources: [Text], policy: Str = one_by_one) -> Lesson {
+  pupils = sources.map(source => Pupil { name: "p", source: :text(source) })
+  run_lesson(policy, pupils, ample, checks: checks.parse(exercise))
+}
+
+fn passes(exercise: Str, source: Text) -> List<Bool> {
+  marked(exercise, [source]).pupils[0].verdicts.map(verdict => verdict == :passed)
+}
+
+test "a check calls only the pupil's own function, and the top level doesn't run" {
+  policy = `fn f() { return 1 }; ` + one_by_one
+  result = marked("f() == 1\nlen([]) == 0", [`fn f() { return 1 }; print(1)`, "let f = 1"], policy)
+  missing =
+    Verdict.not_done(:failed(Problem { line: none, message: "there is no such function" }), 0)
+  expect result.pupils[0].verdicts == [:passed, missing] and result.pupils[0].output == ""
+  expect result.pupils[1].verdicts == [missing, missing] and result.pupils[1].ending == :done(none)
+  expect result.pupils[1].account == Account { steps: 18, cells: 33, peak_cells: 33 }
+}
+
+test "what one check printed doesn't count for the next" {
+  source = `fn loud() { print("a") }; fn quiet() {}`
+  expect passes("loud() prints \"a\"\nquiet() prints \"a\"\nloud() prints \"a\"", source)
+    == [true, false, true]
+}
+
+test "the right output doesn't pass unless the check is done" {
+  rest = each("return 1 / 0", `while true {}`, `fn f() { f() }; f()`)
+  expect passes("allow 999 steps, 99 cells\nprogram prints \"a\"", `print("a"); ` + rest) == [false]
+}
+
+test "a check that's allowed too little to begin is judged, and the next one runs" {
+  (allowance, lacks) = each(("0 steps, 99 cells", Resource.steps), ("99 steps, 32 cells", :memory))
+  exercise = "allow {allowance}\nprogram == 1\nallow 2 steps, 34 cells\nprogram == 1"
+  expect marked(exercise, ["return 1"]).pupils[0].verdicts
+    == [:not_done(:unfinished(lacks, 1), 0), :passed]
+}
+
+test "a check that ends on its pupil's last step is judged" {
+  result = marked("program == 1", ["return 1"], `print(run(pupils[0], 11, 99), answer(pupils[0]))`)
+  expect result.teacher.output == "done nothing\n" and result.pupils[0].verdicts == [:passed]
+}
+
+test "a check that runs out together with its pupil is only paused" {
+  (source, together, more) =
+    each((`while true {}`, "109, 999", "110, 999"), (`fn f() { f() }; f()`, "999, 83", "999, 84"))
+
+  exercise = "allow 100 steps, 50 cells\nprogram == 1"
+  expect marked(exercise, [source], "run(pupils[0], {together})").pupils[0].verdicts == []
+  expect marked(exercise, [source], "run(pupils[0], {more})").pupils[0].verdicts.size == 1
+}
+
+test "a pupil with no room for a check waits for it, and pays only once" {
+  policy = `
+    let p = pupils[0]
+    for cells in [65, 65, 66, 67] { print(run(p, 99, cells), steps(p), memory(p), line(p)) }
+    `
+  expect marked("program == 1", ["return 1"], policy).teacher.output.lines() == [
+    "needs memory 9 33 nothing",
+    "needs memory 9 33 nothing",
+    "needs memory 10 66 1",
+    "done 11 33 nothing",
+  ]
+
+  expect marked("program == 1", [""], "run(pupils[0], 99, 65)").pupils[0].ending
+    == :unfinished(:memory, none)
+}
+
+test "a judged check's tasks are freed, but what they printed stays charged" {
+  source = `fn f() { print("12345678"); while true {} }; run(start(f), 9999, 999)`
+  pupil = marked("allow 99 steps, 999 cells\nprogram == 1", [source]).pupils[0]
+  expect pupil.output == "12345678\n" and pupil.account.cells == 35 and pupil.account.steps == 108
+}
+
+test "a policy pays to wake the check under way, and to list its variables" {
+  (statement, price) = each(("run(p, 0, 999)", 5 + 1), ("variables(p)", 3 + 4 * 3))
+  policy = "let p = pupils[0]; run(p, 9, 999); let before = my_steps()\n"
+    + "{statement}; print(my_steps() - before - 2, variables(p))"
+  expect marked("f(1, 2, 3) == 1", [`fn f(a, b, c) {}`], policy).teacher.output
+    == "{price} " + `[["a", 1], ["b", 2], ["c", 3]]` + "\n"
+}
