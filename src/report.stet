@@ -2,8 +2,11 @@
 // output is set behind a margin, so that it can't pass for part of the report.
 import printf { replace_control_chars }
 import unicode
-import ./machine { Lesson, Outcome }
+import ./checks { Subject }
+import ./machine { Ending, Lesson, Outcome }
 import ./screen { Width }
+import ./value { Excerpt }
+import ./verdict { Verdict, max_shown_bytes }
 
 // A wider name doesn't widen the table, or one pupil could push every row off the screen.
 const max_name_columns = 40
@@ -12,11 +15,14 @@ const max_name_columns = 40
 pub fn render(lesson: Lesson, max_bytes: Size, width: Width) -> Text {
   claim width == 0 or screen.fits(result, width)
 
-  sections = lesson.pupils.map(pupil => section("Pupil {label(pupil.name)}", pupil, max_bytes))
+  captions = List.filled_by(lesson.checks.size, at => caption(at + 1, lesson.checks[at].subject))
+  sections =
+    lesson.pupils.map(pupil => section("Pupil {label(pupil.name)}", pupil, max_bytes, captions))
   teacher = lesson.teacher
   has_news = not teacher.output.is_empty() or teacher.ending != :done(none)
   policy = if has_news { section("Teacher", teacher, max_bytes) } else { "" }
-  screen.break_lines(sections.join("") + policy + spending(lesson), width)
+  tally = if captions.is_empty() { "" } else { checks_section(captions, lesson.pupils) }
+  screen.break_lines(sections.join("") + policy + tally + spending(lesson), width)
 }
 
 // Pupils name their own files, so a name that could pass for anything else is put in quotes.
@@ -49,7 +55,7 @@ fn spelled(char: Char) -> Text {
   if is_visible { "{char}" } else { "\\u\{{Int(char).hex(1)}}" }
 }
 
-fn section(title: Str, outcome: Outcome, max_bytes: Size) -> Text {
+fn section(title: Str, outcome: Outcome, max_bytes: Size, captions: [Text] = []) -> Text {
   var text = "== {title} ==\n"
   shown = outcome.output.first_bytes(max_bytes)
   if not shown.is_empty() {
@@ -63,16 +69,60 @@ fn section(title: Str, outcome: Outcome, max_bytes: Size) -> Text {
     text.add("... (bytes left out: {left_out.with_commas()}; see --show)\n")
   }
 
-  text + "{printable(verdict(outcome))}\n\n"
+  // With checks, a pupil only fails if their file can't be used, and then none is tried.
+  if outcome.ending is not :failed(_) { text.add(missed_checks(captions, outcome.verdicts)) }
+
+  text + "{printable(ending_line(outcome.ending, outcome.account.steps))}\n\n"
+}
+
+fn missed_checks(captions: [Text], verdicts: [Verdict]) -> Text {
+  var text = ""
+  for at, check in captions {
+    reason: Text = match verdicts.get(at) {
+      some(:passed) => continue
+      some(:wrong_answer(got, wanted)) => "gave {elided(got)}, not {elided(wanted)}"
+      some(:wrong_line(number, got, wanted)) =>
+        "printed {elided(got)} as line {number}, not {elided(wanted)}"
+      some(:not_done(ending, steps)) => ending_line(ending, steps)
+      none => "not judged"
+    }
+
+    text.add("{check}: {printable(reason)}\n")
+  }
+
+  text
+}
+
+fn checks_section(captions: [Text], pupils: [Outcome]) -> Text {
+  var text = "== Checks ==\n"
+  for at, check in captions {
+    passes = pupils.count(pupil => pupil.verdicts.get(at) is some(:passed))
+    text.add("{check}: passed by {passes} of {pupils.size}\n")
+  }
+
+  text + "\n"
+}
+
+fn caption(number: Int, subject: Subject) -> Text {
+  written: Text = match subject {
+    :program => "program"
+    :call(name, arguments) => "{name}({arguments.map(argument => argument.written()).join(", ")})"
+  }
+
+  "check {number}, {printable(elided(Excerpt.of(written, max_shown_bytes)))}"
+}
+
+fn elided(excerpt: Excerpt) -> Text {
+  excerpt.text + if excerpt.is_cut { "..." } else { "" }
 }
 
 fn printable(line: Str) -> Text {
   line.split('\t').map(part => replace_control_chars(part)).join("\t")
 }
 
-fn verdict(outcome: Outcome) -> Text {
-  result = result_of(outcome)
-  match outcome.ending {
+fn ending_line(ending: Ending, steps: Int) -> Text {
+  result = result_of(ending, steps)
+  match ending {
     :done(none) => result
     :done(some(answer)) => {
       rest = if answer.is_cut { "... (the rest is left out; see --show)" } else { "" }
@@ -83,17 +133,17 @@ fn verdict(outcome: Outcome) -> Text {
     } else {
       "{result}: {problem.message}"
     }
-    :unfinished(_, some(line)) if outcome.account.steps > 0 => "{result} at line {line}"
+    :unfinished(_, some(line)) if steps > 0 => "{result} at line {line}"
     :unfinished(_, _) => result
   }
 }
 
-fn result_of(outcome: Outcome) -> Str {
-  match outcome.ending {
+fn result_of(ending: Ending, steps: Int) -> Str {
+  match ending {
     :done(_) => "done"
     :failed(_) => "failed"
     :unfinished(:memory, _) => "out of memory"
-    :unfinished(:steps, _) => if outcome.account.steps == 0 { "never ran" } else { "out of steps" }
+    :unfinished(:steps, _) => if steps == 0 { "never ran" } else { "out of steps" }
   }
 }
 
@@ -108,7 +158,7 @@ fn spending(lesson: Lesson) -> Text {
   }
 
   var text = ""
-  others = unicode.format_table(rows.map(cells => copy cells[1..]), [:left, :right, :right])
+  others = unicode.format_table(rows.map(cells => copy cells[1..]), [:left, :right, :right, :right])
   for at, line in others.lines() {
     text.add("{unicode.pad_end(names[at], name_width)}  {line}\n")
   }
@@ -118,11 +168,12 @@ fn spending(lesson: Lesson) -> Text {
 
 fn spending_rows(lesson: Lesson) -> List<List<Text>> {
   // Each pupil has one row, with their own numbers.
+  spec size = if lesson.checks.is_empty() { 4 } else { 5 }
   claim result.size == lesson.pupils.size + 3
   claim every at, pupil in lesson.pupils {
-    result[at + 1].size == 4
-      and result[at + 1][2] == pupil.account.steps.with_commas()
-      and result[at + 1][3] == pupil.account.peak_cells.with_commas()
+    result[at + 1].size == size
+      and result[at + 1][size - 2] == pupil.account.steps.with_commas()
+      and result[at + 1][size - 1] == pupil.account.peak_cells.with_commas()
   }
 
   // No pupil's row is named like one of the table's own.
@@ -135,10 +186,24 @@ fn spending_rows(lesson: Lesson) -> List<List<Text>> {
   rows.push(row("(whole lesson)", lesson.teacher))
   allowed = lesson.allowance
   rows.push(["(allowed)", "", allowed.steps.with_commas(), allowed.cells.with_commas()])
+  if lesson.checks.is_empty() { return rows }
+
+  marks: List<Text> =
+    ["Passed"] + lesson.pupils.map(pupil => score(pupil, lesson.checks.size)) + ["", ""]
+  for at, edit cells in rows { cells.insert(2, marks[at]) }
   rows
+}
+
+fn score(pupil: Outcome, check_count: Size) -> Text {
+  "{pupil.verdicts.count(verdict => verdict is :passed)}/{check_count}"
 }
 
 fn row(name: Str, outcome: Outcome) -> List<Text> {
   account = outcome.account
-  [name, result_of(outcome), account.steps.with_commas(), account.peak_cells.with_commas()]
+  [
+    name,
+    result_of(outcome.ending, account.steps),
+    account.steps.with_commas(),
+    account.peak_cells.with_commas(),
+  ]
 }

@@ -1,6 +1,8 @@
-import ./machine { Account, Ending, Problem }
+import ./checks { Check, Expected }
+import ./machine { Account, Problem }
 import ./meter { Allowance }
 import ./value { Value }
+import ./verdict { judge }
 
 fn outcome(name: Str, output: Str, ending: Ending, steps: Int = 1200) -> Outcome {
   Outcome { name, output, ending, account: Account { steps, cells: 1, peak_cells: 40 } }
@@ -174,4 +176,67 @@ test "a name widens the table if it has at most 40 columns, with its quotes and 
 test "a name that doesn't widen the table still lines up where there's room" {
   accents = "é".repeat(20)
   expect name_cells([accents, "x".repeat(25)])[0] == "\"{accents}\"   "
+}
+
+test "with checks, the report has the reasons, a tally and the marks" {
+  too_large = Verdict.not_done(:unfinished(:memory, 1), 0)
+  pupils: List<Outcome> = [
+    Outcome { ..outcome("ani", "abcdef\n", :done(none)), verdicts: [too_large, :passed] },
+    Outcome {
+      ..outcome("budi", "", :unfinished(:steps, none)),
+      verdicts: [:not_done(:unfinished(:steps, 1), 0)],
+    },
+    outcome("citra", "", :failed(Problem { line: none, message: "oops" }), 0),
+  ]
+  lesson = Lesson { ..lesson_of(pupils), checks: checks.parse("f( 1_0,[ ] ) == 1\nprogram == 1") }
+  expect render(lesson, 3, 80) == `
+    == Pupil ani ==
+    | abc
+    ... (bytes left out: 4; see --show)
+    check 1, f(10, []): out of memory
+    done
+
+    == Pupil budi ==
+    check 1, f(10, []): never ran
+    check 2, program: not judged
+    out of steps
+
+    == Pupil citra ==
+    failed: oops
+
+    == Checks ==
+    check 1, f(10, []): passed by 0 of 3
+    check 2, program: passed by 1 of 3
+
+    Pupil           Result        Passed   Steps  Peak cells
+    ani             done             1/2   1,200          40
+    budi            out of steps     0/2   1,200          40
+    citra           failed           0/2       0          40
+    (whole lesson)  done                   9,000          40
+    (allowed)                             10,000         500
+
+    `
+}
+
+test "a call is cut as a whole, after 200 bytes" {
+  name = "f".repeat(194)
+  expect caption(1, :call(name, [:number(1), :number(2)])) == "check 1, {name}(1, 2)"
+  expect caption(1, :call(name, [:number(1), :number(23)])) == "check 1, {name}(1, 23..."
+}
+
+test "nothing in a check or its reason can add a line, or reach the terminal" (noise: Text) {
+  trick = "\r\u{1b}[2J{noise}\n+ == Checks ==\n"
+  said = Value.of_text(trick)
+  expected = each(Expected.answer(Value.of_list([said])), :prints("a{trick}"))
+  check = Check {
+    subject: :call("f", [said]),
+    expected,
+    allowance: Allowance { steps: 1, cells: 1 },
+  }
+
+  pupil = Outcome { ..outcome("ani", "", :done(none)), verdicts: [judge(expected, said, trick)] }
+  lesson = Lesson { ..lesson_of([pupil]), checks: [check] }
+  text = render(lesson, 99, 0)
+  expect text.lines().size == 11 and text.bytes.all(byte => byte >= ' ' or byte is '\n' | '\t')
+  expect render(lesson, 99, 20).replace("\n+ ", "") == text
 }

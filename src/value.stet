@@ -144,10 +144,13 @@ pub fn Value.display(self) -> Text {
 // The start of a value as it's written.
 pub data Excerpt { text: Text, is_cut: Bool }
 
+pub fn Excerpt.of(text: Str, max_bytes: Size) -> Excerpt {
+  Excerpt { text: text.first_bytes(max_bytes), is_cut: text.size > max_bytes }
+}
+
 // This doesn't go through the rest of the value, so it suits work that no steps pay for.
 pub fn Value.excerpt(self, max_bytes: Size) -> Excerpt {
-  text = @written(enough: max_bytes)
-  Excerpt { text: text.first_bytes(max_bytes), is_cut: text.size > max_bytes }
+  Excerpt.of(@written(enough: max_bytes), max_bytes)
 }
 
 // Returns the value as a program would write it, but stops once it has more than `enough` bytes.
