@@ -1,9 +1,10 @@
-// giliran [--policy FILE] PUPIL...
+// giliran [--policy FILE] [--checks FILE] PUPIL...
 //
 // Runs the pupils' programs under the teacher's policy, and prints a report.
 import cli
 import io
 import system
+import ./checks { Check }
 import ./lexer { SyntaxError }
 import ./machine { Pupil, TooLittleStorage, default_show }
 import ./meter { Allowance }
@@ -22,6 +23,7 @@ type Cells = Int where 0 <= it <= 1_000_000_000_000
 data Options {
   pupils: Places,             // a pupil's program, or a folder of .gil files
   policy: cli.File?,          // the program that gives out turns (default: equal shares)
+  checks: cli.File?,          // the checks to mark each pupil against
   steps: Size = 100_000_000,  // the whole lesson's allowance of steps
   memory: Cells = 4_000_000,  // the whole lesson's allowance of storage, in cells
   show: Size = default_show,  // how much of each output and answer to show
@@ -31,15 +33,16 @@ data Options {
 Options is cli.Cli {
   pupils as "PUPIL",
   policy as "--policy FILE",
+  checks as "--checks FILE",
   memory as "--memory CELLS",
   show as "--show BYTES",
   width as "--width COLUMNS"
 }
 
 fn read_pupils(options: Options) -> List<Pupil> {
-  policy = if options.policy is some(file) { io.stat(file.path()) } else { none }
+  teacher_files = [options.policy, options.checks].filter_map(file => io.stat((try file).path()))
   var class = Roll.new()
-  for place in options.pupils { class.add(place.path(), place.text(), policy) }
+  for place in options.pupils { class.add(place.path(), place.text(), teacher_files) }
   class.pupils(options.memory)
 }
 
@@ -51,6 +54,15 @@ fn read_policy(file: cli.File?) -> Text {
   }
 }
 
+type NoChecks {}
+
+fn read_checks(file: cli.File?) -> List<Check> {
+  named = file else return []
+  exercise = checks.parse(io.read_text(named.path(), roll.max_source_bytes))
+  if exercise.is_empty() { fail NoChecks {} }
+  exercise
+}
+
 // Prints the message on standard error, with any control characters escaped, and returns the code.
 fn report_error(exit_code: u8, message: Str) -> u8 {
   io.report(exit_code, "giliran: {system.unquoted_line(message)}")
@@ -58,17 +70,25 @@ fn report_error(exit_code: u8, message: Str) -> u8 {
 
 fn main() -> u8 {
   // Code takes no cells, so the source that a lesson is given has to be in proportion to them.
-  claim before machine.run_lesson(_, class, allowed, _) {
+  claim before machine.run_lesson(_, class, allowed, _, _) {
     class.sum(pupil => pupil.source.size()) <= max(allowed.cells, 10_000 * class.size)
   }
 
   options = cli.read<Options>("giliran") catch e { return cli.report(e) }
   policy = read_policy(options.policy) catch e { return report_error(2, "{e}") }
+  exercise = read_checks(options.checks) catch e {
+    return report_error(2, match e {
+      io.Error(error) => "{error}"
+      SyntaxError(error) => "line {error.line} of the checks: {error.message}"
+      NoChecks(_) => "found no check in the --checks file"
+    })
+  }
+
   pupils = read_pupils(options) catch e { return report_error(2, "{e}") }
   if pupils.is_empty() { return report_error(2, "found no pupil's .gil file") }
 
   allowance = Allowance { steps: options.steps, cells: options.memory }
-  lesson = machine.run_lesson(policy, pupils, allowance, options.show) catch e {
+  lesson = machine.run_lesson(policy, pupils, allowance, options.show, exercise) catch e {
     return report_error(2, match e {
       SyntaxError(error) => "line {error.line} of the policy: {error.message}"
       TooLittleStorage(storage) => "this class needs --memory {storage.needed} or more to start"

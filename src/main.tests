@@ -306,6 +306,7 @@ test "a lesson that can't start exits with 2" with scenarios {
   (arguments, message) = each(
     ("x", `"x": no such file or folder`),
     ("class --policy x", `"x": no such file or folder`),
+    ("class --checks x", `"x": no such file or folder`),
     (".", "found no pupil's .gil file"),
     ("class/ani.gil --memory 10", "this class needs --memory 71 or more to start"),
     ("class/ani.gil --memory 70", "this class needs --memory 71 or more to start"),
@@ -440,4 +441,31 @@ test "the example class, under the example policy" {
   ]
   expect lesson.pupils[0].output == "Bilangan prima: [2, 3, 5, 7, 11, 13, 17, 19, 23, 29]\n"
   expect lesson.pupils[2].ending == :done(Excerpt { text: "300", is_cut: false })
+}
+
+test "checks that can't be used stop the lesson with exit code 2" with scenarios {
+  (exercise, message): (Text, Text) = each(
+    (
+      "# Faktorial\nfactorial(0) == 1\nfactorial(2 + 3) == 120\n",
+      "line 3 of the checks: expected ',' or ')', but found '+'",
+    ),
+    ("# Nothing yet\nallow 500 steps, 200 cells\n", "found no check in the --checks file"),
+    ("f() == 1\n".repeat(101), "line 101 of the checks: there are more than 100 checks"),
+  )
+
+  with_class(() => {
+    write_file("checks.txt", exercise)
+    expect run_command("class --checks checks.txt")
+      == CommandResult { exit_code: 2, stderr: "giliran: {message}\n" }
+  })
+}
+
+test "neither the checks nor the policy is taken for a pupil, even by name" with scenarios {
+  places = each("class", "class/ani.gil class/budi.gil ./class/checks.gil class/turns.gil")
+  with_class(() => {
+    write_file("class/checks.gil", "program == [1]")
+    write_file("class/turns.gil", "run(pupils[0], 99, 99)")
+    result = run_command("{places} --checks class/checks.gil --policy class/turns.gil")
+    expect result.exit_code == 0 and result.stdout.contains("check 1, program: passed by 1 of 2\n")
+  })
 }

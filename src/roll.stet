@@ -23,27 +23,25 @@ pub type Roll { found: List<Found> = [] }
 
 pub fn Roll.new() -> Roll { Roll {} }
 
-// Adds a file, or each .gil file in a folder apart from the policy. Fails if there's nothing at
-// `path`, or if it's a folder that can't be listed. A name that ends in .gil is never taken for a
-// folder, since a pattern such as class/*.gil names whatever the pupils left there.
-pub fn Roll.add(edit self, path: Path, spelled: Str, policy: io.Stat?) {
+// Adds a file, or each .gil file in a folder apart from the teacher's own. Fails if there's nothing
+// at `path`, or if it's a folder that can't be listed. A name that ends in .gil is never taken for
+// a folder, since a pattern such as class/*.gil names whatever the pupils left there.
+pub fn Roll.add(edit self, path: Path, spelled: Str, teacher_files: [io.Stat]) {
   if file_details.metadata(path, follow: false) is none { fail io.error(path, :missing) }
   if not spelled.ends_with(extension) and io.stat(path)?.kind == :folder {
     for entry in io.Folder.open_to_read(path).list() {
-      if not entry.name.ends_with(extension) or is_policy(entry.stat, policy) { continue }
+      if not entry.name.ends_with(extension) or is_among(entry.stat, teacher_files) { continue }
       location = Location.in_folder(path, entry.name)
       @found.push(Found { path: "{spelled.trim_suffix("/")}/{entry.name}", location })
     }
   } else {
     stat = io.stat(path) catch _ { none }  // Reading it will fail too, and say why.
-    if stat is some(file) and is_policy(file, policy) { return }
+    if stat is some(file) and is_among(file, teacher_files) { return }
     @found.push(Found { path: spelled, location: :named(path) })
   }
 }
 
-fn is_policy(stat: io.Stat, policy: io.Stat?) -> Bool {
-  policy is some(file) and file.is_same_file(stat)
-}
+fn is_among(stat: io.Stat, files: [io.Stat]) -> Bool { files.any(file => file.is_same_file(stat)) }
 
 // Reads the files, for a lesson that has `memory` cells.
 pub fn Roll.pupils(self, memory: Size) -> List<Pupil> {

@@ -36,10 +36,10 @@ test "whatever a pupil leaves fails only them, whether the folder is named or ea
 
   var class = Roll.new()
   if each(true, false) {
-    class.add("class", "class", none)
+    class.add("class", "class", [])
   } else {
-    class.add("class/ani.gil", "class/ani.gil", none)
-    class.add("class/budi.gil", "class/budi.gil", none)
+    class.add("class/ani.gil", "class/ani.gil", [])
+    class.add("class/budi.gil", "class/budi.gil", [])
   }
 
   pupils = class.pupils(1000)
@@ -62,10 +62,10 @@ test "the limit counts every pupil, wherever they're named and even if they fail
   io.make_folders("b/citra.gil")
 
   var class = Roll.new()
-  class.add("a", "a", none)
-  class.add("a/ani.gil", "a/ani.gil", none)
-  class.add("a/budi.gil", "a/budi.gil", none)
-  class.add("b", "b", none)
+  class.add("a", "a", [])
+  class.add("a/ani.gil", "a/ani.gil", [])
+  class.add("a/budi.gil", "a/budi.gil", [])
+  class.add("b", "b", [])
 
   fits = Source.text(" ".repeat(12_000))
   refused = Source.unreadable("the file has more than 12,000 bytes; see --memory")
