@@ -877,3 +877,16 @@ test "a long answer is cut, and a lesson that runs out leaves a check unjudged" 
       }
   })
 }
+
+test "no classmate stops any of our policies from marking the next pupil" {
+  (_, policy) = policies[each(0..policies.size)]
+  exercise = checks.parse("allow 20_000 steps, 9_000 cells\nprogram == 1\nfactorial(5) == 120")
+  ani = Pupil { name: "ani", source: :text(factorial) }
+  allowance = Allowance { steps: 400_000, cells: 321_000 }
+  for mate in Troublemaker.all {
+    lesson =
+      machine.run_lesson(policy.utf8_lossy(), [mate.pupil(), ani], allowance, checks: exercise)
+    expect lesson.teacher.ending == :done(none)
+    expect lesson.pupils[1].verdicts is [:wrong_answer(_, _), :passed]
+  }
+}
