@@ -890,3 +890,17 @@ test "no classmate stops any of our policies from marking the next pupil" {
     expect lesson.pupils[1].verdicts is [:wrong_answer(_, _), :passed]
   }
 }
+
+const example_exercise = embed "../examples/factorial/"
+
+test "the example exercise" with scenarios {
+  with_empty_class(() => {
+    for (name, bytes) in example_exercise { write_file("class/{name}", bytes) }
+    result = run_command("class --checks class/checks.gil")
+    expect result.exit_code == 0 and result.stdout.contains(`
+      ani             done       4/4          427         130
+      budi            done       1/4          237          74
+      citra           done       3/4       33,603      10,033
+      `)
+  })
+}
