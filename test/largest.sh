@@ -59,3 +59,29 @@ for n in $(seq 40); do cp sharer "sharers/$n.gil"; done
 echo 'for pupil in pupils { run(pupil, 99999, 10000); print(variables(pupil)) }' > inspector
 "$PROGRAM" sharers --policy inspector > report
 expect_row '\(whole lesson\)' done
+
+# The checks may have a million bytes, whether their lists are long or deep.
+mkdir echoes
+for n in $(seq 40); do echo 'fn f(a) { return a }' > "echoes/$n.gil"; done
+echo 'for pupil in pupils { run(pupil, lesson_steps, lesson_memory) }' > generous
+long() { printf '['; repeat 0, 249989; printf ']'; }
+deep() { repeat '[' 249990; repeat ']' 249990; }
+for list in long deep; do
+  { printf 'allow 9 steps, 999_999 cells\nf( '; $list; printf ' ) == '; $list; echo; } > checks
+  echo >> checks
+  test "$(wc -c < checks)" = 1000000
+  "$PROGRAM" echoes --checks checks --policy generous --width 0 > report
+  grep -q '\.\.\.: passed by 40 of 40$' report
+done
+
+echo >> checks
+code=0
+"$PROGRAM" echoes --checks checks > report 2> errors || code=$?
+test "$code" = 2
+
+# A policy keeps waking a pupil who has no room for a check's 100,000 arguments.
+echo "fn f($(seq 100000 | sed 's/^/a/' | paste -sd, -)) {}" > crowded.gil
+echo "f($(repeat 0, 100000)) == nothing" > checks
+echo 'for i in 0..1_000_000 { run(pupils[0], 9, 999) }' > insistent
+timeout 20 "$PROGRAM" crowded.gil --checks checks --policy insistent > report
+expect_row crowded 'out of memory'

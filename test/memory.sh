@@ -98,3 +98,8 @@ for n in $(seq 40); do
 done
 echo 'for pupil in pupils { run(pupil, 999999, 900000); discard(pupil) }' > turns
 lesson "discarded pupils' answers" 30 '| ok' answers --policy turns --memory 1000000
+
+echo 'let s = "x"; for i in 0..20 { s = s + s }; return s' > budi.gil
+{ echo 'allow 999999 steps, 900000 cells'; yes 'program == 1' | head -n 100; } > checks
+lesson "a hundred wrong answers" 30 'done' budi.gil --checks checks --memory 1000000
+test "$(grep -c 'program: gave "x' report)" = 100
