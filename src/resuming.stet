@@ -45,7 +45,8 @@ spec fn Machine.stands_as(self, before: Machine, level: Int) -> Bool {
 }
 
 // Whether the two machines' running tasks are alike in all that's their own: their computation,
-// their children, their steps and their seat. They may have any ancestors, on any allowances.
+// their children with any checks that those have under way, their steps and their seat. They may
+// have any ancestors, on any allowances.
 spec fn Machine.runs_the_same_as(self, other: Machine) -> Bool {
   @chain.last() is some(id)
     and other.chain.last() is some(other_id)
@@ -59,12 +60,19 @@ spec fn Machine.runs_the_same_as(self, other: Machine) -> Bool {
     and identical(@seats, other.seats)
     and identical(@functions, other.functions)
     and every child in one.children {
-      child != id and child != other_id and identical(@tasks.get(child), other.tasks.get(child))
+      child != id
+        and child != other_id
+        and identical(@tasks.get(child), other.tasks.get(child))
+        and if @tasks.get(child) is some(task) and task.check_under_way() is some(check) {
+          identical(@tasks.get(check), other.tasks.get(check))
+        } else {
+          true
+        }
     }
 }
 
 // No service's price or answer tells a task anything about its ancestors, its allowances or any
-// task but its children, so it can't tell from them whether it has been paused.
+// task but its children and their checks, so it can't tell from them whether it has been paused.
 pub proof fn serves_alike(one: Machine, other: Machine, service: Service, arguments: [Value]) {
   require one.runs_the_same_as(other)
 
