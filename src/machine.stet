@@ -259,6 +259,9 @@ fn Machine.set_aside(edit self, shortage: Shortage) {
 // Ends the running task, and frees its stack and its descendants.
 fn Machine.finish(edit self, take life: Life) {
   claim @carries_on_from(old self)
+  claim @outputs() == (old self).outputs()
+    and @keeps_verdicts_of(old self)
+    and @meter.clock == old @meter.clock
 
   edit task = @running()
   var freed = task.life.cells() - life.cells()
@@ -285,6 +288,7 @@ fn Machine.remove_tree(edit self, root: TaskId) -> Int {
   claim @chain == old @chain and identical(@meter, old @meter)
   claim every id in @chain { identical(@tasks.get(id), (old @tasks).get(id)) }
   claim @outputs() == (old self).outputs() and @records_truly(old self)
+  claim @keeps_verdicts_of(old self)
 
   spec before = self
   var pending: List<TaskId> = [root], freed = 0

@@ -37,6 +37,25 @@ fn Machine.inspected(self, task: Task) -> read Task {
 // Takes the running pupil on to their next stage. They only get control back from a check if it
 // has ended or is the outermost to run out, and then judging it needs neither a step nor a cell.
 fn Machine.mark(edit self) {
+  spec was = (old self).running()
+  spec stage = was.marking().stage
+
+  claim @carries_on_from(old self) and (succeeds or not @chain.is_empty())
+
+  // Nothing is done for a check until it's paid for, and judging it is free.
+  claim if succeeds {
+    @meter.clock - old @meter.clock == if stage is :paying(owed) { owed } else { 0 }
+  }
+
+  // A pupil who runs out gets no verdict for it, and is credited with what they've paid.
+  claim if fails Stalled(stalled) {
+    @meter.is_short(stalled.wanted)
+      and identical(@seats, old @seats)
+      and stage is :paying(owed)
+      and @running().marking().stage is :paying(rest)
+      and owed - rest == @meter.clock - old @meter.clock
+  }
+
   at = @seats[@running().seat].verdicts.size
   match copy @running().marking().stage {
     :paying(owed) => {
@@ -50,6 +69,27 @@ fn Machine.mark(edit self) {
 }
 
 fn Machine.begin_check(edit self, at: Int) {
+  spec pupil_id = (old self).running_id()
+  spec was = (old self).running()
+  spec before = (old @seats)[was.seat]
+
+  // A check that runs is a new task inside its pupil's, on just its own allowance. Its storage is
+  // charged, and none of the output so far is its own.
+  claim if @chain.size > (old @chain).size {
+    @tasks.at(pupil_id).marking().stage is :under_way(child, output_from)
+      and @chain == old @chain + [child]
+      and not (old @tasks).has(child)
+      and @is_granted((old @chain).size, child, @checks[at].allowance)
+      and @meter.cells - old @meter.cells == @tasks.at(child).life.cells()
+      and @tasks.at(child).seat == was.seat
+      and output_from == before.output.size
+  }
+
+  // No check passes without having run.
+  claim identical(@seats, old @seats)
+    or (@adds_verdict_to(old self, was.seat)
+      and @seats[was.seat].verdicts.last() is some(:not_done(_, _)))
+
   computation = first_call(@checks[at], @running().marking().functions[at], @functions) catch made {
     return @give_verdict(:not_done(:failed(Problem { line: none, message: made.message }), 0))
   }
@@ -72,6 +112,16 @@ fn first_call(check: Check, function: Int?, functions: [Function]) -> Computatio
 }
 
 fn Machine.end_check(edit self, at: Int, check: TaskId, output_from: Int) {
+  spec seat = (old self).running().seat
+  spec output = (old @seats)[seat].output[output_from..]
+
+  // Only its own pupil gets the verdict, which is a pass just if it's done and did as expected.
+  claim @adds_verdict_to(old self, seat)
+  claim (@seats[seat].verdicts.last() is some(:passed))
+    == ((old @tasks).at(check).life is :done(answer)
+      and judge((old @checks)[at].expected, answer, output) is :passed)
+  claim @outputs() == (old self).outputs()
+
   task = @tasks.at(check)
   verdict: Verdict = if task.life is :done(answer) {
     judge(@checks[at].expected, answer, @seats[@running().seat].output[output_from..])

@@ -14,6 +14,7 @@ fn Machine.serve(edit self, service: Service, count: Int) {
   spec given = before.stack.top_values(count)
 
   claim @carries_on_from(old self) and not @chain.is_empty()
+  claim @keeps_verdicts_of(old self)
 
   // It's priced once, and its installments add up to that price.
   claim @meter.clock - old @meter.clock + (@tasks.at(caller).computation().owed else 0)

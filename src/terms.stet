@@ -106,3 +106,17 @@ spec fn Machine.records_truly(self, before: Machine) -> Bool {
           and account == task.account))
   }
 }
+
+spec fn Machine.keeps_verdicts_of(self, before: Machine) -> Bool {
+  @seats.size == before.seats.size
+    and every at, seat in @seats { identical(seat.verdicts, before.seats[at].verdicts) }
+}
+
+// Whether the seat at `judged` has one more verdict than in `before`, and all the rest stand.
+spec fn Machine.adds_verdict_to(self, before: Machine, judged: Int) -> Bool {
+  @seats.size == before.seats.size and every at, seat in @seats {
+    earlier = before.seats[at].verdicts
+    seat.verdicts.size == earlier.size + (if at == judged { 1 } else { 0 })
+      and every i, verdict in earlier { identical(seat.verdicts[i], verdict) }
+  }
+}

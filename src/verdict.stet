@@ -14,6 +14,11 @@ pub type Verdict =
 
 // Judges a check that's done.
 pub fn judge(expected: Expected, answer: Value, output: Str) -> Verdict {
+  claim (result is :passed) == match expected {
+    :answer(wanted) => answer.equals(wanted)
+    :prints(text) => output.bytes == text.bytes + ['\n']
+  }
+
   match expected {
     :answer(wanted) => if answer.equals(wanted) {
       :passed
