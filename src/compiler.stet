@@ -1,5 +1,5 @@
-// Compiles a program in one pass over its tokens. This is the only work on a pupil's program that
-// isn't paid for in steps, so it has to take time in proportion to the source.
+// Compiles a program in one pass over its tokens. This work isn't paid for in steps, so it has to
+// take time in proportion to the source.
 part expressions, statements
 
 import ./code { Function, Instruction, Op, Primitive, Service, Variable }
