@@ -1,7 +1,8 @@
 # Notes
 
 ## Open questions
-None.
+- Should a pupil's checks share one sequence of random numbers? A task shares its program's, and a check is a child of its pupil's task. But a verdict would then depend on the earlier checks' draws, against rule 10. So each check starts again from the seed, and two checks of `dice()` get the same rolls. The seed is taken as part of the check, so --seed can change a verdict.
+- Should a variable named `random` hide the builtin? It doesn't, as with every other builtin, so `random = random(6)` works. But an older program that keeps a function in a variable or parameter of that name, and calls it, now gets the builtin.
 
 ## Rules that must always hold
 1. One pupil's program can't spoil the lesson for the others, whether it loops forever, hoards storage, prints without end or makes no sense. However large their file is, the class still gets its report.
@@ -13,8 +14,10 @@ None.
 7. Unless --width is 0, no line of the report is wider than it, whatever a pupil prints, returns or names their file.
 8. Joining each `+ ` line to the one before, without that mark, gives exactly the report of --width 0.
 9. A check passes only if that pupil's code really gave that answer or output within the check's allowance.
-10. Once judged, a verdict depends only on the pupil's file and that check with its allowance: never on the policy, the slices, classmates or other checks.
+10. Once judged, a verdict depends only on the pupil's file and that check with its allowance and the seed: never on the policy, the slices, classmates or other checks.
 11. Whatever a check uses counts against its pupil and the lesson.
+12. `random(n)` never gives a number below 0 or above n - 1.
+13. The same files and options always give the same report.
 
 ## Other rules that a user would notice
 LANGUAGE.md has the rules of the language.
@@ -40,3 +43,4 @@ LANGUAGE.md has the rules of the language.
 - A check that ends on its pupil's last step is judged, and so is one that can't be called or doesn't fit once its 9 steps are paid.
 - A check is only judged `out of memory` as it runs if its pupil has more room left than it has. Otherwise the pupil runs out, and their later checks wait too. That happens with the default 10,000 cells under policies/short-first.gil.
 - The 200 bytes of a call count its name and all its arguments together. A printed line in a check's reason is written, and cut, as a text is.
+- The policy and each pupil have a sequence of their own, and all start from the same seed. A pupil's function that the policy calls or starts draws from the policy's.
