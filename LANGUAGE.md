@@ -36,6 +36,15 @@ Every variable has its own value. Changing a list never changes another variable
 | `print(a, b, ...)` | Prints a line, with spaces between the values |
 | `len(x)` | The number of items in a list, or characters in a text |
 | `text(x)` | The text that `print` would show |
+| `random(n)` | A number from 0 to n - 1, where n is from 1 to 1,000,000. So `random(6) + 1` rolls a die |
+
+A program's own function comes before a builtin of the same name. A variable doesn't.
+
+### Random numbers
+
+The numbers are fixed, so that a lesson can be repeated. Each program has its own sequence, whose current value x starts as the lesson's seed. A call of `random(n)` replaces x by `x * 48271 % 2147483647`, and then gives `x % n`. It takes one step, and the sequence takes no cells. A call that's a mistake draws nothing.
+
+A task shares the sequence of the program that started it, so two players don't roll alike. Discarding a task doesn't undo its draws. So what a task rolls depends on the turns that its own program gives it, but never on the turns that the whole program gets.
 
 ## Statements
 

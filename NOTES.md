@@ -44,3 +44,4 @@ LANGUAGE.md has the rules of the language.
 - A check is only judged `out of memory` as it runs if its pupil has more room left than it has. Otherwise the pupil runs out, and their later checks wait too. That happens with the default 10,000 cells under policies/short-first.gil.
 - The 200 bytes of a call count its name and all its arguments together. A printed line in a check's reason is written, and cut, as a text is.
 - The policy and each pupil have a sequence of their own, and all start from the same seed. A pupil's function that the policy calls or starts draws from the policy's.
+- With `random`, rule 5 is about a whole program. One of its tasks can get other numbers if its owner or a sibling draws between its turns.

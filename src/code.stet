@@ -52,6 +52,7 @@ pub table Service | least_arguments: Int | takes_more: Bool {
   name            | 1                    | false
   output          | 1                    | false
   my_steps        | 0                    | false
+  random          | 1                    | false
 }
 
 // `scope` is the newest variable that's in scope, as a position in the function's `variables`.

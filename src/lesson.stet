@@ -41,6 +41,7 @@ pub data Lesson {
 type Seat {
   name: Text,
   task: TaskId,
+  dice: Dice,  // shared by all of the program's tasks
   output: Text = "",
   verdicts: List<Verdict> = [],
   result: (Ending, Account)? = none,
@@ -133,7 +134,7 @@ fn Machine.load(edit self, source: Source) -> Life {
 
 fn Machine.add_seat(edit self, name: Str, take life: Life) -> TaskId {
   task = @tasks.add(Task.new(life, @seats.size))
-  @seats.push(Seat { name, task })
+  @seats.push(Seat { name, task, dice: Dice.new(default_seed) })
   task
 }
 

@@ -112,6 +112,7 @@ const tour = `
   for c in grid[0][1] { for item in pair(7) { push(grid[0], [c, item]) } }
   grid[1] = rename(grid[1])
   pop(grid[0])
+  print(random(6))
 
   let tasks = [start(pair, 8), start(first, 9), start(nest)]
   for task in tasks { print(status(task), run(task, 400, 999), problem(task), variables(task)) }

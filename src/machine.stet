@@ -8,6 +8,7 @@ import ./checks { Check }
 import ./code { Function, Service }
 import ./compiler
 import ./computation { Computation, callable }
+import ./dice { Dice, default_seed }
 import ./meter { Allowance, Meter, Resource, Shortage }
 import ./stack { Slot, Stalled }
 import ./value { Excerpt, Mistake, Value, cells_for_bytes, cells_per_step, mistake }

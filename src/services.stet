@@ -2,6 +2,8 @@
 //
 // None of them may tell a task anything that depends on its ancestors or their other children, such
 // as the steps that it has left. It could then print something else when it's run in slices.
+// `random` does depend on what other tasks drew, but only those of the same program, whose order is
+// the same however that program is sliced.
 part of machine
 
 const work_per_variable = 4 * cells_per_step
@@ -72,6 +74,7 @@ fn Machine.serve(edit self, service: Service, count: Int) {
     :start => @start(arguments)
     :run => @begin_run(arguments)
     :discard => @discard(@child(arguments[0]))
+    :random => @roll(arguments[0].as_number())
     else => @tell(count, @finding(service, arguments))
   }
 }
@@ -89,7 +92,7 @@ fn Machine.finding(self, service: Service, arguments: [Value]) -> Value {
     :variables => @inspected(@subject(arguments)).variables(@functions)
     :name => Value.of_text(@pupil_seat(arguments).name)
     :output => Value.of_text(@pupil_seat(arguments).output)
-    :print | :start | :run | :discard => panic("`serve` carries these out")
+    :print | :start | :run | :discard | :random => panic("`serve` carries these out")
   }
 }
 
@@ -101,6 +104,7 @@ fn Machine.work_for(self, service: Service, arguments: [Value]) -> Int {
     :variables => @work_on_child(arguments[0], task => @inspected(task).listing_work())
     :output => @work_on_child(arguments[0], task => cells_for_bytes(@seats[task.seat].output.size))
     :discard | :my_steps | :name | :status | :answer | :problem | :steps | :memory | :line => 0
+    :random => 0
   }
 }
 
@@ -168,6 +172,13 @@ fn line_of(arguments: [Value]) -> Text {
   }
 
   line + "\n"
+}
+
+// Nothing may stall after the draw, or the call would draw again when it's resumed.
+fn Machine.roll(edit self, sides: Int) {
+  seat = @running().seat
+  number = @seats[seat].dice.roll(sides)
+  @reply_in_place(1, Slot.owned(:number(number)))
 }
 
 fn Machine.pupil_seat(self, arguments: [Value]) -> read Seat {

@@ -69,6 +69,7 @@ const prices: List<(Text, Int)> = [
   ("line(task)", 3),
   ("discard(task)", 3),
   ("my_steps()", 2),
+  ("random(1_000_000)", 3),
 ]
 
 test "each expression costs what the language's description says" {
