@@ -83,3 +83,16 @@ test "a policy pays to wake the check under way, and to list its variables" {
   expect marked("f(1, 2, 3) == 1", [`fn f(a, b, c) {}`], policy).teacher.output
     == "{price} " + `[["a", 1], ["b", 2], ["c", 3]]` + "\n"
 }
+
+test "each check rolls from the seed, however the one before it ended" {
+  rest = each("return 0", "return 1 / 0", `while true {}`, "earlier()")
+  source = "fn roll() \{ return random(100) }; fn earlier() \{ roll(); {rest} }; return roll()"
+  exercise = "allow 999 steps, 99 cells\nearlier() == 1\nroll() == 71\nprogram == 71"
+  expect passes(exercise, source) == [false, true, true]
+}
+
+test "a check shares its dice with its tasks, and keeps its place in them when it's paused" {
+  source = `fn roll() { print(random(100)) }; roll(); run(start(roll), 99, 99); roll()`
+  policy = `while run(pupils[0], 1, 999) != "done" { random(6) }`
+  expect marked(`program prints "71\n94\n86"`, [source], policy).pupils[0].verdicts == [:passed]
+}
