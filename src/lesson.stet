@@ -57,6 +57,7 @@ pub fn run_lesson(
   allowance: Allowance,
   max_answer_bytes: Size = default_show,
   checks: [Check] = [],
+  seed: Seed = default_seed,
 ) -> Lesson {
   // The whole lesson is never reported as using more than it was allowed.
   claim if succeeds {
@@ -65,7 +66,7 @@ pub fn run_lesson(
       and result.teacher.account.peak_cells <= allowance.cells
   }
 
-  var machine = Machine.new(policy, pupils, allowance, max_answer_bytes, checks)
+  var machine = Machine.new(policy, pupils, allowance, max_answer_bytes, checks, seed)
   needed = machine.tasks.at(machine.teacher()).account.cells
   if needed > allowance.cells { fail TooLittleStorage { needed } }
 
@@ -80,6 +81,7 @@ fn Machine.new(
   allowance: Allowance,
   max_answer_bytes: Size = default_show,
   checks: [Check] = [],
+  seed: Seed = default_seed,
 ) -> Machine {
   claim if succeeds {
     result.seats.last() is some(seat)
@@ -91,7 +93,7 @@ fn Machine.new(
 
   parameters = policy_parameters.map(name => name[..])
   program = compiler.compile(policy, 0, parameters)
-  var machine = Machine { functions: program.functions, max_answer_bytes, checks }
+  var machine = Machine { functions: program.functions, max_answer_bytes, checks, seed }
   var ids = List<TaskId>()
   for pupil in pupils {
     life = machine.load(pupil.source)
@@ -134,7 +136,7 @@ fn Machine.load(edit self, source: Source) -> Life {
 
 fn Machine.add_seat(edit self, name: Str, take life: Life) -> TaskId {
   task = @tasks.add(Task.new(life, @seats.size))
-  @seats.push(Seat { name, task, dice: Dice.new(default_seed) })
+  @seats.push(Seat { name, task, dice: Dice.new(@seed) })
   task
 }
 

@@ -8,7 +8,7 @@ import ./checks { Check }
 import ./code { Function, Service }
 import ./compiler
 import ./computation { Computation, callable }
-import ./dice { Dice, default_seed }
+import ./dice { Dice, Seed, default_seed }
 import ./meter { Allowance, Meter, Resource, Shortage }
 import ./stack { Slot, Stalled }
 import ./value { Excerpt, Mistake, Value, cells_for_bytes, cells_per_step, mistake }
@@ -46,6 +46,7 @@ type Machine {
   functions: List<Function>,
   max_answer_bytes: Size,  // how much of a whole program's answer is kept for the report
   checks: List<Check>,     // With none, the pupils' programs just run.
+  seed: Seed,              // where the dice of each program and each check start
   tasks: IdMap<Task> = IdMap.new(),
   chain: List<TaskId> = [],  // one for each of the meter's levels
   meter: Meter = Meter.new(),

@@ -5,6 +5,7 @@ import cli
 import io
 import system
 import ./checks { Check }
+import ./dice { Seed, default_seed }
 import ./lexer { SyntaxError }
 import ./machine { Pupil, TooLittleStorage, default_show }
 import ./meter { Allowance }
@@ -28,6 +29,7 @@ data Options {
   memory: Cells = 4_000_000,  // the whole lesson's allowance of storage, in cells
   show: Size = default_show,  // how much of each output and answer to show
   width: Width = 80,          // where to break the report's long lines, or 0 not to
+  seed: Seed = default_seed,  // where the numbers from random(n) start
 }
 
 Options is cli.Cli {
@@ -70,7 +72,7 @@ fn report_error(exit_code: u8, message: Str) -> u8 {
 
 fn main() -> u8 {
   // Code takes no cells, so the source that a lesson is given has to be in proportion to them.
-  claim before machine.run_lesson(_, class, allowed, _, _) {
+  claim before machine.run_lesson(_, class, allowed, _, _, _) {
     class.sum(pupil => pupil.source.size()) <= max(allowed.cells, 10_000 * class.size)
   }
 
@@ -88,7 +90,9 @@ fn main() -> u8 {
   if pupils.is_empty() { return report_error(2, "found no pupil's .gil file") }
 
   allowance = Allowance { steps: options.steps, cells: options.memory }
-  lesson = machine.run_lesson(policy, pupils, allowance, options.show, exercise) catch e {
+  lesson = machine.run_lesson(
+    policy, pupils, allowance, options.show, exercise, options.seed,
+  ) catch e {
     return report_error(2, match e {
       SyntaxError(error) => "line {error.line} of the policy: {error.message}"
       TooLittleStorage(storage) => "this class needs --memory {storage.needed} or more to start"

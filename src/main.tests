@@ -904,3 +904,30 @@ test "the example exercise" with scenarios {
       `)
   })
 }
+
+test "a seed that's out of range is refused" with scenarios {
+  seed = each(-1, 0, 2_147_483_647)
+  with_class(() => {
+    stderr = "giliran: --seed: must be from 1 to 2,147,483,646 (see --help)\n"
+    expect run_command("class --seed {seed}") == CommandResult { exit_code: 2, stderr }
+  })
+}
+
+test "so is one that's missing, or isn't a 64-bit whole number" with scenarios {
+  seed = each("", "dadu", "1.5", "99999999999999999999")
+  with_class(() => {
+    result = run_command("class --seed {seed}")
+    expect result.exit_code == 2 and result.stdout == "" and result.stderr.contains("--seed")
+  })
+}
+
+// 2027 * 48271 is 97,845,317.
+test "the seed reaches the policy and every check" with scenarios {
+  with_empty_class(() => {
+    write_file("class/ani.gil", "return random(1000)")
+    write_file("checks.txt", "program == 317\nprogram == 317")
+    write_file("turns.gil", "run(pupils[0], 99, 99); print(random(1000))")
+    result = run_command("class --checks checks.txt --policy turns.gil --seed 2027")
+    expect result.stdout.contains("== Teacher ==\n| 317\n") and result.stdout.contains(" 2/2 ")
+  })
+}

@@ -102,8 +102,8 @@ fn Machine.begin_check(edit self, at: Int) {
   edit pupil = @tasks.at(@running_id())
   pupil.children.add(check)
   pupil.marking().stage = :under_way(check, @seats[seat].output.size)
-  @seats[seat].dice = Dice.new(default_seed)  // Its verdict mustn't depend on earlier draws.
-  _ = @wake(check, @checks[at].allowance)     // If it's too large to run, it's judged next.
+  @seats[seat].dice = Dice.new(@seed)      // Its verdict mustn't depend on earlier draws.
+  _ = @wake(check, @checks[at].allowance)  // If it's too large to run, it's judged next.
 }
 
 fn first_call(check: Check, function: Int?, functions: [Function]) -> Computation {
