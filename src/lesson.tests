@@ -200,7 +200,7 @@ test "a program that was short of storage goes on as soon as it has enough" (see
 
 test "so does one whose peak is in an assignment, or whose child asks for too much" {
   resume_by_cells(`let a = [1, 2, 3]; if true { let b = 0; b = a }`)
-  resume_by_cells(samples.program(33))
+  resume_by_cells(samples.program_without_dice(33))
 }
 
 fn outcomes(policy: Str, pupils: [Pupil]) -> List<Outcome> {

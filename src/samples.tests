@@ -6,7 +6,12 @@ const function_count = 4
 // `function` is the one being written. It uses only later ones, so that many programs finish.
 type Author { rng: random.Rng, function: Int = 0, names: Int = 0 }
 
+// Every line that it prints begins with a roll, so a draw that's lost or made twice will show.
 pub fn program(seed: Int) -> Text {
+  program_without_dice(seed).replace("print(", "print(random(1000), ")
+}
+
+pub fn program_without_dice(seed: Int) -> Text {
   var author = Author { rng: random.new(seed) }
   var source = "return f0(3, [1, \"dua\"])\n"
   for function in 0..function_count {
