@@ -16,10 +16,19 @@ pub fn Dice.new(seed: Seed) -> Dice { Dice { current: seed } }
 
 // Returns a number from 0 to `sides` - 1.
 pub fn Dice.roll(edit self, sides: Int) -> Int {
+  claim succeeds == (1 <= sides <= 1_000_000)
+  claim if succeeds { 0 <= result < sides }
+  claim if succeeds { @follows(old self) and result == @current % sides } else { self == old self }
+
   if sides < 1 or sides > max_sides {
     fail mistake("expected a number from 1 to {max_sides.with_commas()}, but got {sides}")
   }
 
   @current = @current * multiplier % modulus
   @current % sides
+}
+
+// Whether just one number has been drawn since `before`.
+pub spec fn Dice.follows(self, before: Dice) -> Bool {
+  @current == before.current * 48_271 % 2_147_483_647
 }

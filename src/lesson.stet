@@ -58,7 +58,7 @@ pub fn run_lesson(
   max_answer_bytes: Size = default_show,
   checks: [Check] = [],
   seed: Seed = default_seed,
-) -> Lesson {
+) -> Lesson uses nothing {
   // The whole lesson is never reported as using more than it was allowed.
   claim if succeeds {
     result.allowance == allowance
@@ -89,6 +89,10 @@ fn Machine.new(
       and seat.result is none
       and task.account.steps == 0
       and task.account.peak_cells == task.account.cells
+  }
+
+  claim if succeeds {
+    result.seed == seed and every seat in result.seats { seat.dice.current == seed }
   }
 
   parameters = policy_parameters.map(name => name[..])

@@ -76,6 +76,10 @@ fn main() -> u8 {
     class.sum(pupil => pupil.source.size()) <= max(allowed.cells, 10_000 * class.size)
   }
 
+  // The same files and options give the same report, so it can't depend on chance or the time.
+  claim never uses Random
+  claim never uses Clock
+
   options = cli.read<Options>("giliran") catch e { return cli.report(e) }
   policy = read_policy(options.policy) catch e { return report_error(2, "{e}") }
   exercise = read_checks(options.checks) catch e {

@@ -74,7 +74,7 @@ fn Machine.begin_check(edit self, at: Int) {
   spec before = (old @seats)[was.seat]
 
   // A check that runs is a new task inside its pupil's, on just its own allowance. Its storage is
-  // charged, and none of the output so far is its own.
+  // charged, none of the output so far is its own, and its dice are at the seed.
   claim if @chain.size > (old @chain).size {
     @tasks.at(pupil_id).marking().stage is :under_way(child, output_from)
       and @chain == old @chain + [child]
@@ -83,10 +83,13 @@ fn Machine.begin_check(edit self, at: Int) {
       and @meter.cells - old @meter.cells == @tasks.at(child).life.cells()
       and @tasks.at(child).seat == was.seat
       and output_from == before.output.size
+      and @seats[was.seat].dice.current == @seed
   }
 
   // No check passes without having run.
+  spec restarted = Seat { ..before, dice: Dice.new(old @seed) }
   claim identical(@seats, old @seats)
+    or identical(@seats, (old @seats).with_item_at(was.seat, restarted))
     or (@adds_verdict_to(old self, was.seat)
       and @seats[was.seat].verdicts.last() is some(:not_done(_, _)))
 

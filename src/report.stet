@@ -12,7 +12,7 @@ import ./verdict { Verdict, max_shown_bytes }
 const max_name_columns = 40
 
 // Shows at most `max_bytes` of each program's output.
-pub fn render(lesson: Lesson, max_bytes: Size, width: Width) -> Text {
+pub fn render(lesson: Lesson, max_bytes: Size, width: Width) -> Text uses nothing {
   claim width == 0 or screen.fits(result, width)
 
   captions = List.filled_by(lesson.checks.size, at => caption(at + 1, lesson.checks[at].subject))

@@ -44,6 +44,23 @@ fn Machine.serve(edit self, service: Service, count: Int) {
       (old self).outputs()
     }
 
+  // Only a `random` that goes through draws: once, from the caller's own seat.
+  claim every at, seat in @seats {
+    if succeeds and service == :random and at == was.seat {
+      seat.dice.follows((old @seats)[at].dice)
+    } else {
+      seat.dice == (old @seats)[at].dice
+    }
+  }
+
+  // The caller gets that draw, which is from 0 to n - 1.
+  claim if succeeds and service == :random {
+    given[0] is :number(n)
+      and @tasks.at(caller).computation().stack.peek(0) is :number(rolled)
+      and rolled == @seats[was.seat].dice.current % n
+      and 0 <= rolled < n
+  }
+
   // A child that `run` wakes gets just the steps and cells that its owner named.
   claim if succeeds and @chain.size > (old @chain).size {
     service == :run
@@ -74,7 +91,7 @@ fn Machine.serve(edit self, service: Service, count: Int) {
     :start => @start(arguments)
     :run => @begin_run(arguments)
     :discard => @discard(@child(arguments[0]))
-    :random => @roll(arguments[0].as_number())
+    :random => @roll(arguments)
     else => @tell(count, @finding(service, arguments))
   }
 }
@@ -175,10 +192,10 @@ fn line_of(arguments: [Value]) -> Text {
 }
 
 // Nothing may stall after the draw, or the call would draw again when it's resumed.
-fn Machine.roll(edit self, sides: Int) {
+fn Machine.roll(edit self, arguments: [Value]) {
   seat = @running().seat
-  number = @seats[seat].dice.roll(sides)
-  @reply_in_place(1, Slot.owned(:number(number)))
+  number = @seats[seat].dice.roll(arguments[0].as_number())
+  @reply_in_place(arguments.size, Slot.owned(:number(number)))
 }
 
 fn Machine.pupil_seat(self, arguments: [Value]) -> read Seat {
