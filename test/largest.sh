@@ -32,6 +32,8 @@ echo 'fn f() { run(start(f), 99999999, 99999999) }; f()' > descendants.gil
 alone descendants 'out of memory'
 echo 'while true { print("aku") }' > chatter.gil
 alone chatter 'out of memory'
+echo 'while true { let n = random(1_000_000); if n < 0 or n > 999_999 { break } }' > roller.gil
+alone roller 'out of steps'
 { printf 'let s = "x"; for i in 0..20 { s = s + s }; print('; repeat 's,' 2000; echo ')'; } > wide.gil
 alone wide 'out of memory'
 
