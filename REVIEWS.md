@@ -40,3 +40,53 @@ These look deliberate, but could hurt someone. Each was tried.
 7. **Should a folder's `BUDI.GIL` be passed over in silence?** A file whose ending is in capitals gets no row and no message.
 
 The warnings in README.md about names that look alike, narrow screens and slow steps were settled in an earlier ticket.
+
+## 2027-01-07, at 3e2387c
+
+The code is as it was for the review above, so this one looked elsewhere.
+
+### What was tried
+- 10,000 generated programs against a separate model of LANGUAGE.md's operators, loops, texts and lists. Their output always agreed, and so did whether they failed.
+- 40,000 damaged programs, inspected after each of their first 400 steps, and 5,000 damaged files of checks. None crashed the command.
+- Both policies at the least lesson that NOTES.md says they need, and the default one above it, with nine unruly programs, 1 to 40 pupils, and with and without checks. The policy finished in all 3,564 lessons.
+- Lists nested two million deep, 160,000 `break`s in a loop, 55,000 `else if`s, and output with control characters or marks that reverse text.
+- A folder for each pupil, files that come and go while a folder is listed, what one check can learn of another, and the real memory of paused tasks.
+
+### Bugs
+**1. What an earlier check printed can change a later verdict.**
+- Input: `giliran budi.gil --checks checks.txt`. Budi's helper task makes the mistake of calling `output` on a task of its own:
+
+      fn idle() {}
+      fn peek() { output(start(idle)) }
+      fn safe() { return run(start(peek), 20, 100) }
+      fn count() { for i in 0..200 { print(i) } }
+
+  The first and third checks are the same:
+
+      safe() == "failed"
+      count() == nothing
+      safe() == "failed"
+
+- Right answer: 3/3. By rule 10, a verdict never depends on other checks.
+- What happened: check 1 passed, but the report has `check 3, safe(): gave "needs steps", not "failed"`, and 2/3. A check that returned the helper's `steps` gave 11 alone, and 12 after a check that printed one line of 34 characters. So swapping those two checks changed the mark.
+
+**2. One pupil's broken link can stop the lesson for everyone.**
+- Input: each pupil has a folder, with `class/ani/main.gil` and `class/citra/main.gil` holding `print(1)`. Budi runs `ln -s budi class/budi`, an easy slip that makes a link to itself. The teacher runs `giliran class/*`.
+- Right answer: Budi fails, and the others get their report. NOTES.md says that a broken link fails only that pupil. That's what happens if the link leads to a missing name, or if it loops and is called `budi.gil`.
+- What happened: there was no report, just `giliran: "class/budi": the path or the operation is invalid` and exit code 2. A link to a name of 300 letters also stopped the lesson, with `access is denied` and advice to edit package.stet.
+
+### For the owner to decide
+Each was tried.
+1. **Is it acceptable for the default storage to take twice the 450 MB that README.md gives?** That figure is only a measurement, but a teacher would size a server by it. Alone in a default lesson, a generated 99 KB program took 970 MB, and the one below took 690 MB. So did a class of 40 copies of it. One such pupil among 40 did no harm.
+
+       fn down() { if my_steps() < 24000 { down() } }
+       fn hold() {
+         if my_steps() < 6000 { hold() }
+         down()
+         while true {}
+       }
+       while true { run(start(hold), 33100, 9999) }
+
+2. **With a folder for each pupil, may one take another's name?** Under `class/*`, Budi's `class/budi/ani.gil` is reported as `ani`. Ani, who called her file `main.gil` as Citra did, is reported as `class/ani/main.gil`. Nothing in the report leads back to Budi.
+3. **Should a named folder with no `.gil` file be passed over in silence?** Under `class/*`, Dewi's folder holds only `main.gil.txt`, and she gets no row and no message.
+4. **Should a carriage return alone end a line?** A file with such line endings that begins with a comment is all taken for that comment. It prints nothing, and is reported as `done`.
