@@ -1164,3 +1164,70 @@ test "a check can roll dice" with scenarios {
     }
   })
 }
+
+// Ani is right and Budi is wrong. He has left checks and a policy of his own, where no pattern sees
+// them.
+fn with_budis_files(scene: fn()) {
+  scenarios.run(
+    main,
+    autostart: false,
+    files: [
+      ("checks.txt", "f(3) == 6\n"),
+      ("ani.gil", "fn f(n) \{ return 2 * n }\n"),
+      ("budi.gil", "fn f(n) \{ return 0 }\n"),
+      (".k.gil", "f(3) == 0\n"),
+      (".p.gil", "run(pupils[1], 1000, 1000)\n"),
+    ],
+    scene,
+  )
+}
+
+fn refusal(argument: Str) -> CommandResult {
+  stderr = "giliran: \"{argument}\" could be an option or a file's name; "
+    + "name the class's folder from outside it, or put -- before the pattern\n"
+  CommandResult { exit_code: 2, stderr }
+}
+
+test "an option that's also the path of a file or a folder is refused" with scenarios {
+  (file, argument, arguments) = each(
+    ("--checks=.k.gil", "--checks=.k.gil", "--checks checks.txt --checks=.k.gil ani.gil budi.gil"),
+    ("--policy=.p.gil", "--policy=.p.gil", "ani.gil budi.gil --policy=.p.gil --checks checks.txt"),
+    ("--steps=0/main.gil", "--steps=0", "--steps=0 ani.gil budi.gil"),
+  )
+
+  with_budis_files(() => {
+    write_file(file, "")
+    expect run_command(arguments) == refusal(argument)
+  })
+}
+
+test "a name after -- is a pupil's, and one that isn't given doesn't matter" with scenarios {
+  with_budis_files(() => {
+    write_file("--checks=.k.gil", "")
+    write_file("-x.gil", "fn f(n) \{ return 2 * n }\n")
+    expect run_command("--checks=checks.txt -- -x.gil ani.gil budi.gil") == CommandResult {
+      stdout: `
+        == Pupil -x ==
+        done
+
+        == Pupil ani ==
+        done
+
+        == Pupil budi ==
+        check 1, f(3): gave 0, not 6
+        done
+
+        == Checks ==
+        check 1, f(3): passed by 2 of 3
+
+        Pupil           Result  Passed        Steps  Peak cells
+        -x              done       1/1           13          69
+        ani             done       1/1           13          69
+        budi            done       0/1           11          68
+        (whole lesson)  done                    240         217
+        (allowed)                       100,000,000   4,000,000
+
+        `,
+    }
+  })
+}
