@@ -1,4 +1,5 @@
 // These tests run the real main on a simulated machine.
+import file_details
 import server/scenarios { CommandResult, run_command, start_command, write_file }
 import ./machine { Lesson }
 import ./samples
@@ -1229,5 +1230,82 @@ test "a name after -- is a pupil's, and one that isn't given doesn't matter" wit
 
         `,
     }
+  })
+}
+
+// Names that mean something on a command line.
+table Trap      | path: Str {
+  checks        | "--checks=.k.gil"
+  policy        | "--policy=.p.gil"
+  steps         | "--steps=0"
+  bare_checks   | "--checks"
+  joined_checks | "--checks=checks.txt"
+  help          | "--help"
+  letter        | "-h"
+  dash          | "-"
+  dashes        | "--"
+}
+
+type Entry = file | folder | broken_link | looping_link
+
+fn Entry.leave_at(self, name: Str) {
+  match self {
+    :file => write_file(name, "")
+    :folder => io.make_folders("./{name}")
+    :broken_link => file_details.make_symlink("nowhere", "./{name}")
+    :looping_link => file_details.make_symlink("./{name}", "./{name}")
+  }
+}
+
+// What a shell makes of `*`.
+fn everything() -> Text {
+  io.list_names(".").filter(name => not name.starts_with(".")).join(" ")
+}
+
+fn marks_truly(result: CommandResult) -> Bool {
+  result.exit_code == 0
+    and result.stdout.contains("== Pupil ani ==\ndone\n")
+    and result.stdout.contains("== Pupil budi ==\ncheck 1, f(3): gave 0, not 6\ndone\n")
+}
+
+test "whatever a pupil's files are called, the teacher's options hold or the lesson is refused"
+    with scenarios {
+  first = each(0..Trap.all.size)
+  traps = [Trap.all[first], Trap.all[each(first..Trap.all.size)]]
+  with_budis_files(() => {
+    for trap in traps { write_file(trap.path, "") }
+    for option in ["--checks checks.txt", "--checks=checks.txt"] {
+      for arguments in ["{option} {everything()}", "{everything()} {option}"] {
+        result = run_command(arguments)
+        expect marks_truly(result) or (result.exit_code == 2 and result.stdout == "")
+      }
+
+      // After `--`, he can only stop the lesson by taking a name that the teacher typed.
+      typed = option.cut(' ').0
+      result = run_command("{option} -- {everything()}")
+      if traps.any(trap => trap.path == typed) {
+        expect result == refusal(typed)
+      } else {
+        expect marks_truly(result)
+      }
+    }
+  })
+}
+
+test "such a name is refused whatever kind of thing has it" with scenarios {
+  trap = each(Trap.all.filter(trap => trap != :dashes))
+  with_budis_files(() => {
+    each(Entry.all).leave_at(trap.path)
+    expect run_command("{everything()} --checks checks.txt") == refusal(trap.path)
+  })
+}
+
+test "so is a path in a folder that a pattern can list, but that can't be searched" with scenarios {
+  with_budis_files(() => {
+    write_file("--checks=budi/k.gil", "")
+    write_file("budi/k.gil", "f(3) == 0\n")
+    file_details.chmod("--checks=budi", 0o444)
+    expect run_command("--checks checks.txt --checks=budi/k.gil ani.gil budi.gil")
+      == refusal("--checks=budi/k.gil")
   })
 }
