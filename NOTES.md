@@ -2,6 +2,7 @@
 
 ## Open questions
 - Should a pupil's checks share one sequence of random numbers? A task shares its program's, and a check is a child of its pupil's task. But a verdict would then depend on the earlier checks' draws, against rule 10. So each check starts again from the seed, and two checks of `dice()` get the same rolls. The seed is taken as part of the check, so --seed can change a verdict.
+- Should a file named `--` ever stop the lesson? Only the arguments before `--` are to be refused. But under `giliran * --checks ../checks.txt`, files named `--` and `--checks` would turn the option into a pupil, against rule 14. So `--` is refused too if it's a file, and a later argument that begins with `--` repeats a name after it, or is a path below that name. Options, then `--` and then one pattern never give that.
 - Should a variable named `random` hide the builtin? It doesn't, as with every other builtin, so `random = random(6)` works. But an older program that keeps a function in a variable or parameter of that name, and calls it, now gets the builtin.
 
 ## Rules that must always hold
@@ -18,6 +19,7 @@
 11. Whatever a check uses counts against its pupil and the lesson.
 12. `random(n)` never gives a number below 0 or above n - 1.
 13. The same files and options always give the same report.
+14. Nothing that a pupil leaves in the class's folder replaces my options.
 
 ## Other rules that a user would notice
 LANGUAGE.md has the rules of the language.
@@ -27,6 +29,7 @@ LANGUAGE.md has the rules of the language.
 - A pupil's file that's over the limit in README.md fails with `the file has more than 12,000 bytes; see --memory`, giving that lesson's limit, rounded down. At 1,000,000 there's no `; see --memory`.
 - The policy's file may have 1,000,000 bytes whatever --memory is, and any program's brackets and blocks may nest 200 deep. In `grid[y][x] = 1`, each index counts as a level. The spec gives no such limits, but compiling isn't paid for in steps, so rule 1 needs them. Tasks, calls and lists nest as deeply as storage allows.
 - A pupil's file that has a syntax error, is too large, isn't UTF-8 or can't be read fails only that pupil. So does a pipe, a broken link, a link inside a folder, or a folder whose name ends in `.gil` (unless it's given as `name.gil/`). A name on the command line that doesn't exist stops the lesson from starting.
+- An argument such as `--checks=a/b` counts as an existing path if `--checks=a` exists, but is locked or leads out of the working folder.
 - Pupils come in the order of the command line, and by name within a folder. Folders within a folder aren't searched, and the files of the policy and the checks are never taken for a pupil's.
 - A pupil is named after their file, or after its whole path if another file has that name or path. Control characters in a name, and bytes that aren't UTF-8, become U+FFFD. If an earlier pupil still has that name, as when a file is given twice, the later one's place in the class is added, as in `class/ani.gil #3`.
 - The report puts a name in quotes unless it's made of ASCII letters, digits, `_-./'` and single spaces between them, and isn't "Pupil". In quotes, printable ASCII and the visible letters of any alphabet are shown as they are, and anything else by its number, as in `\u{200b}`.

@@ -4,6 +4,7 @@
 import cli
 import io
 import system
+import ./arguments
 import ./checks { Check }
 import ./dice { Seed, default_seed }
 import ./lexer { SyntaxError }
@@ -79,6 +80,12 @@ fn main() -> u8 {
   // The same files and options give the same report, so it can't depend on chance or the time.
   claim never uses Random
   claim never uses Clock
+
+  // This comes first, since a file named --help would end the command as its options are read.
+  if arguments.first_ambiguous(Env.args()) is some(argument) {
+    advice = "name the class's folder from outside it, or put -- before the pattern"
+    return report_error(2, "\"{argument}\" could be an option or a file's name; {advice}")
+  }
 
   options = cli.read<Options>("giliran") catch e { return cli.report(e) }
   policy = read_policy(options.policy) catch e { return report_error(2, "{e}") }

@@ -1253,7 +1253,10 @@ fn Entry.leave_at(self, name: Str) {
     :file => write_file(name, "")
     :folder => io.make_folders("./{name}")
     :broken_link => file_details.make_symlink("nowhere", "./{name}")
-    :looping_link => file_details.make_symlink("./{name}", "./{name}")
+    :looping_link => {
+      file_details.make_symlink(".loop", ".loop")
+      file_details.make_symlink(".loop", "./{name}")
+    }
   }
 }
 
@@ -1280,11 +1283,13 @@ test "whatever a pupil's files are called, the teacher's options hold or the les
         expect marks_truly(result) or (result.exit_code == 2 and result.stdout == "")
       }
 
-      // After `--`, he can only stop the lesson by taking a name that the teacher typed.
+      // After `--`, he can only stop the lesson by taking a name that the teacher typed, or `-`.
       typed = option.cut(' ').0
       result = run_command("{option} -- {everything()}")
       if traps.any(trap => trap.path == typed) {
         expect result == refusal(typed)
+      } else if traps.has(:dash) {
+        expect result.exit_code == 2 and result.stderr.starts_with("giliran: PUPIL: ")
       } else {
         expect marks_truly(result)
       }
@@ -1300,7 +1305,16 @@ test "such a name is refused whatever kind of thing has it" with scenarios {
   })
 }
 
-test "so is a path in a folder that a pattern can list, but that can't be searched" with scenarios {
+test "an option that's no file's path is taken, whatever begins like it" with scenarios {
+  with_budis_files(() => {
+    write_file("--checks=./other", "")
+    write_file("--", "")
+    expect marks_truly(run_command("--checks=./checks.txt -- ani.gil budi.gil"))
+  })
+}
+
+test "a path is refused if it's in a folder that a pattern can list, but that can't be searched"
+    with scenarios {
   with_budis_files(() => {
     write_file("--checks=budi/k.gil", "")
     write_file("budi/k.gil", "f(3) == 0\n")

@@ -34,4 +34,22 @@ ln -s loop.gil links/loop.gil
 expect_line '| Halo'
 test "$(grep -c "^failed: can't read" report)" = 2
 
+# The shell turns a pupil's file into an option, unless the pattern comes after `--`.
+mkdir names
+echo 'program prints "Halo"' > checks
+(
+  cd names
+  ln -s ../class/ani.gil ani.gil
+  echo 'program == 1' > .k.gil
+  touch ./--checks=.k.gil
+  code=0
+  "$PROGRAM" --checks ../checks *.gil > ../report 2> ../errors || code=$?
+  test "$code" = 2
+  test ! -s ../report
+  grep -qF -- --checks=.k.gil ../errors
+  "$PROGRAM" --checks=../checks -- *.gil > ../report 2> ../errors
+)
+expect_line 'check 1, program: passed by 1 of 2'
+test ! -s errors
+
 "$PROGRAM" --help | grep -q usage
