@@ -1323,3 +1323,23 @@ test "a path is refused if it's in a folder that a pattern can list, but that ca
       == refusal("--checks=budi/k.gil")
   })
 }
+
+test "a pupil's link to itself fails only them, in their place" with scenarios {
+  with_empty_class(() => {
+    write_file("class/ani/ani.gil", "print(1)")
+    file_details.make_symlink("budi", "class/budi")
+    write_file("class/citra/citra.gil", "print(3)")
+    result = run_command("class/ani class/budi class/citra")
+    expect result.exit_code == 0 and result.stdout.starts_with(`
+      == Pupil ani ==
+      | 1
+      done
+
+      == Pupil budi ==
+      failed: can't read class/budi: the path or the operation is invalid
+
+      == Pupil citra ==
+      | 3
+      `)
+  })
+}

@@ -34,6 +34,16 @@ ln -s loop.gil links/loop.gil
 expect_line '| Halo'
 test "$(grep -c "^failed: can't read" report)" = 2
 
+# So does one for the pupils' own folders.
+mkdir folders folders/ani
+cp class/ani.gil folders/ani/main.gil
+ln -s budi folders/budi
+ln -s "$(printf '%0300d' 0)" folders/citra
+"$PROGRAM" folders/* > report
+expect_line '| Halo'
+grep -q "^failed: can't read folders/budi: " report
+grep -q "^failed: can't read folders/citra: " report
+
 # The shell turns a pupil's file into an option, unless the pattern comes after `--`.
 mkdir names
 echo 'program prints "Halo"' > checks
