@@ -6,16 +6,21 @@ with Fs, Disk, FileInfo, FileControl = FakeDisk.new()
 type Litter =
   | broken_link
   | looping_link
+  | link_to_long_name
   | link_to_class
   | link_to_locked_folder
   | locked_file
   | folder
   | locked_folder
+  | unsearchable_folder
+  | pipe
 
-fn Litter.leave_at(self, path: Path) {
+fn Litter.leave_as(self, name: Str) {
+  path: Path = "class/{name}"
   match self {
     :broken_link => file_details.make_symlink("nowhere", path)
-    :looping_link => file_details.make_symlink("budi.gil", path)
+    :looping_link => file_details.make_symlink(system.any_path(name), path)
+    :link_to_long_name => file_details.make_symlink(system.any_path("x".repeat(300)), path)
     :link_to_class => file_details.make_symlink(".", path)
     :link_to_locked_folder => {
       file_details.make_folder("locked", 0)
@@ -27,12 +32,17 @@ fn Litter.leave_at(self, path: Path) {
     }
     :folder => io.make_folders(path)
     :locked_folder => file_details.make_folder(path, 0)
+    :unsearchable_folder => {
+      Fs.files["class/{name}/main.gil"] = []
+      file_details.chmod(path, 0o444)
+    }
+    :pipe => file_details.make_pipe(path, 0o644)
   }
 }
 
 test "whatever a pupil leaves fails only them, whether the folder is named or each file in it" {
   Fs.files["class/ani.gil"] = concat(["print(1)"])
-  each(Litter.all).leave_at("class/budi.gil")
+  each(Litter.all).leave_as("budi.gil")
 
   var class = Roll.new()
   if each(true, false) {
@@ -45,6 +55,43 @@ test "whatever a pupil leaves fails only them, whether the folder is named or ea
   pupils = class.pupils(1000)
   expect pupils.map(pupil => pupil.name) == ["ani", "budi"]
   expect pupils[0].source == :text("print(1)") and pupils[1].source is :unreadable(_)
+}
+
+// Returns the pupils of a class in which Budi's place comes between two others.
+fn between_classmates(place: Str) -> List<Pupil> {
+  Fs.files["class/ani/ani.gil"] = concat(["print(1)"])
+  Fs.files["class/citra/citra.gil"] = concat(["print(3)"])
+
+  var class = Roll.new()
+  for spelled in ["class/ani", place, "class/citra"] {
+    class.add(system.any_path(spelled), spelled, [])
+  }
+
+  class.pupils(1000)
+}
+
+fn fails_alone(place: Str) -> Bool {
+  [ani, budi, citra] = between_classmates(place) else return false
+  ani.source == :text("print(1)")
+    and citra.source == :text("print(3)")
+    and budi.source is :unreadable(reason)
+    and reason.starts_with("can't read {place}: ")
+}
+
+test "so does whatever can't be read or listed in place of their folder" {
+  io.make_folders("class")
+  each(Litter.all.filter(litter => litter is not :folder | :link_to_class)).leave_as("budi")
+  expect fails_alone(each("class/budi", "class/budi/"))
+}
+
+test "so does a file that a pattern found in a folder that can't be searched" {
+  Litter.unsearchable_folder.leave_as("budi")
+  expect fails_alone("class/budi/main.gil")
+}
+
+test "a name that doesn't exist stops the lesson" {
+  place: Text = each("class/budi", "class/budi.gil", "class/ani/ani.gil/x", "x".repeat(300))
+  expect between_classmates(place) fails io.Error { .. }
 }
 
 test source_limit {
