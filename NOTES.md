@@ -28,7 +28,8 @@ LANGUAGE.md has the rules of the language.
 - Since the least room runs out first, an owner that's nearly full is paused by a request that its child would be refused anyway. It can then need more storage than its peak shows.
 - A pupil's file that's over the limit in README.md fails with `the file has more than 12,000 bytes; see --memory`, giving that lesson's limit, rounded down. At 1,000,000 there's no `; see --memory`.
 - The policy's file may have 1,000,000 bytes whatever --memory is, and any program's brackets and blocks may nest 200 deep. In `grid[y][x] = 1`, each index counts as a level. The spec gives no such limits, but compiling isn't paid for in steps, so rule 1 needs them. Tasks, calls and lists nest as deeply as storage allows.
-- A pupil's file that has a syntax error, is too large, isn't UTF-8 or can't be read fails only that pupil. So does a pipe, a broken link, a link inside a folder, or a folder whose name ends in `.gil` (unless it's given as `name.gil/`). A name on the command line that doesn't exist stops the lesson from starting.
+- A pupil's file that has a syntax error, is too large, isn't UTF-8 or can't be read fails only that pupil. So does a pipe, a broken link, a link inside a folder, a folder that can't be listed, or one whose name ends in `.gil` (unless it's given as `name.gil/`). A name on the command line that doesn't exist stops the lesson from starting, but one inside a folder that can't be searched is taken to exist.
+- The class's own folder is no exception: if it can't be listed, the report has one failed pupil with its name.
 - An argument such as `--checks=a/b` counts as an existing path if `--checks=a` exists, but is locked or leads out of the working folder.
 - Pupils come in the order of the command line, and by name within a folder. Folders within a folder aren't searched, and the files of the policy and the checks are never taken for a pupil's.
 - A pupil is named after their file, or after its whole path if another file has that name or path. Control characters in a name, and bytes that aren't UTF-8, become U+FFFD. If an earlier pupil still has that name, as when a file is given twice, the later one's place in the class is added, as in `class/ani.gil #3`.

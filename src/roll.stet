@@ -1,5 +1,4 @@
 // Finds and reads the pupils' programs. A file that can't be used only fails its own pupil.
-import file_details
 import io
 import printf { replace_control_chars }
 import ./machine { Pupil, Source }
@@ -16,29 +15,43 @@ const extension = ".gil"
 data Found { path: Text, location: Location }
 
 // A file that the teacher named may be a link, but one that was found in a folder may not.
-type Location = named(Path) | in_folder(Path, name: Text)
+type Location = named(Path) | in_folder(Path, name: Text) | unreachable(io.Error)
 
 // No file is read until all have been found, since their number decides how large each may be.
 pub type Roll { found: List<Found> = [] }
 
 pub fn Roll.new() -> Roll { Roll {} }
 
-// Adds a file, or each .gil file in a folder apart from the teacher's own. Fails if there's nothing
-// at `path`, or if it's a folder that can't be listed. A name that ends in .gil is never taken for
-// a folder, since a pattern such as class/*.gil names whatever the pupils left there.
+// Adds a file, or each .gil file in a folder apart from the teacher's own. Fails only if there's
+// nothing at `path`: whatever else is wrong with it is for one pupil to fail with.
 pub fn Roll.add(edit self, path: Path, spelled: Str, teacher_files: [io.Stat]) {
-  if file_details.metadata(path, follow: false) is none { fail io.error(path, :missing) }
-  if not spelled.ends_with(extension) and io.stat(path)?.kind == :folder {
-    for entry in io.Folder.open_to_read(path).list() {
-      if not entry.name.ends_with(extension) or is_among(entry.stat, teacher_files) { continue }
-      location = Location.in_folder(path, entry.name)
-      @found.push(Found { path: "{spelled.trim_suffix("/")}/{entry.name}", location })
-    }
-  } else {
-    stat = io.stat(path) catch _ { none }  // Reading it will fail too, and say why.
-    if stat is some(file) and is_among(file, teacher_files) { return }
-    @found.push(Found { path: spelled, location: :named(path) })
+  // A pattern can list a folder that can't be searched, so a path that's locked away may exist.
+  exists = io.exists(path) catch io.Error { reason: :denied, .. } { true }
+  if not exists { fail io.error(path, :missing) }
+
+  @found.append(files_at(path, spelled, teacher_files) catch error {
+    location = Location.unreachable(io.Error { ..error, path: spelled })
+    [Found { path: spelled.trim_suffix("/"), location }]
+  })
+}
+
+// A name that ends in .gil is never taken for a folder, since a pattern such as class/*.gil names
+// whatever the pupils left there.
+fn files_at(path: Path, spelled: Str, teacher_files: [io.Stat]) -> List<Found> {
+  stat = io.stat(path) else fail io.error(path, :missing)
+  if stat.kind != :folder or spelled.ends_with(extension) {
+    if is_among(stat, teacher_files) { return [] }
+    return [Found { path: spelled, location: :named(path) }]
   }
+
+  var files = List<Found>()
+  for entry in io.Folder.open_to_read(path).list() {
+    if not entry.name.ends_with(extension) or is_among(entry.stat, teacher_files) { continue }
+    location = Location.in_folder(path, entry.name)
+    files.push(Found { path: "{spelled.trim_suffix("/")}/{entry.name}", location })
+  }
+
+  files
 }
 
 fn is_among(stat: io.Stat, files: [io.Stat]) -> Bool { files.any(file => file.is_same_file(stat)) }
@@ -82,6 +95,7 @@ fn Location.read(self, max_bytes: Size) -> List<u8> {
       io.read(path, max_bytes)
     }
     :in_folder(folder, name) => io.Folder.open_to_read(folder).read(name, max_bytes)
+    :unreachable(error) => fail error
   }
 }
 
