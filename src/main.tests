@@ -1,5 +1,6 @@
 // These tests run the real main on a simulated machine.
 import file_details
+import sim
 import server/scenarios { CommandResult, run_command, start_command, write_file }
 import ./machine { Lesson }
 import ./samples
@@ -1341,5 +1342,31 @@ test "a pupil's link to itself fails only them, in their place" with scenarios {
       == Pupil citra ==
       | 3
       `)
+  })
+}
+
+test "a file or a folder that's swapped with a pipe, at any moment, only fails its pupil"
+    with scenarios {
+  (arguments, swapped) = each(
+    ("class/ani.gil class/budi.gil", "class/budi.gil"),
+    ("class", "class/budi.gil"),
+    ("class/ani.gil budi", "budi"),
+  )
+  operation = each(1..=50)
+  with_class(() => {
+    write_file("class/budi.gil", "")
+    write_file("budi/budi.gil", "")
+    file_details.make_pipe("pipe", 0o644)
+    (result, swap) = sim.pause_at_file_operation(
+      operation,
+      1m,
+      () => run_command(arguments),
+      _ => io.swap("pipe", system.any_path(swapped)),
+    )
+
+    if operation == 50 { expect swap is none }  // So no moment was left out.
+    expect result.exit_code == 0 and result.stdout.starts_with("== Pupil ani ==\n| Halo 42\n")
+    expect result.stdout.contains("== Pupil budi ==\ndone\n")
+      or result.stdout.contains("== Pupil budi ==\nfailed: can't read ")
   })
 }

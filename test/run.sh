@@ -25,6 +25,13 @@ if grep -q secret report; then echo "a pupil's link was followed"; exit 1; fi
 "$PROGRAM" class/pipe.gil class/ani.gil > report
 expect_line '| Halo'
 
+# The teacher may name a link to a file, and give the policy and the checks through pipes.
+ln -s class/ani.gil linked.gil
+echo 'program prints "Halo"' | {
+  echo 'run(pupils[0], 99, 99)' | "$PROGRAM" linked.gil --policy /dev/stdin --checks /dev/fd/3
+} 3<&0 > report
+expect_line 'check 1, program: passed by 1 of 1'
+
 # A pattern names whatever the pupils left in the folder.
 mkdir links
 cp class/ani.gil links
