@@ -1,4 +1,5 @@
 // Finds and reads the pupils' programs. A file that can't be used only fails its own pupil.
+import file_details
 import io
 import printf { replace_control_chars }
 import ./machine { Pupil, Source }
@@ -41,6 +42,7 @@ fn files_at(path: Path, spelled: Str, teacher_files: [io.Stat]) -> List<Found> {
   stat = io.stat(path) else fail io.error(path, :missing)
   if stat.kind != :folder or spelled.ends_with(extension) {
     if is_among(stat, teacher_files) { return [] }
+    if stat.kind != :file { fail io.error(path, :not_file) }
     return [Found { path: spelled, location: :named(path) }]
   }
 
@@ -64,7 +66,7 @@ pub fn Roll.pupils(self, memory: Size) -> List<Pupil> {
 
   claim result.sum(pupil => pupil.source.size()) <= max(memory, 10_000 * result.size)
 
-  sources = @found.map(file => file.location.source(source_limit(memory, @found.size)))
+  sources = @found.map(file => file.source(source_limit(memory, @found.size)))
   named_pupils(@found, sources)
 }
 
@@ -75,7 +77,7 @@ fn source_limit(memory: Size, pupils: Size) -> Size {
   (memory / pupils).clamp(least_source_limit, max_source_bytes)
 }
 
-fn Location.source(self, max_bytes: Size) -> Source {
+fn Found.source(self, max_bytes: Size) -> Source {
   claim result.size() <= max_bytes
 
   bytes = @read(max_bytes) catch error {
@@ -87,12 +89,11 @@ fn Location.source(self, max_bytes: Size) -> Source {
   :text(bytes.into_text() else return :unreadable("the file isn't UTF-8 text"))
 }
 
-fn Location.read(self, max_bytes: Size) -> List<u8> {
-  match self {
-    :named(path) => {
-      stat = io.stat(path) else fail io.error(path, :missing)
-      if stat.kind != :file { fail io.error(path, :not_file) }  // A pipe could wait forever.
-      io.read(path, max_bytes)
+fn Found.read(self, max_bytes: Size) -> List<u8> {
+  match @location {
+    // A pipe could wait forever, and a pupil can put one in their file's place at any moment.
+    :named(path) => file_details.open_regular_file(path).read_all(max_bytes) catch error {
+      fail io.Error { ..error, path: @path }  // It may have been given a "./".
     }
     :in_folder(folder, name) => io.Folder.open_to_read(folder).read(name, max_bytes)
     :unreachable(error) => fail error

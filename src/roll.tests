@@ -1,4 +1,3 @@
-import file_details
 import system { FakeDisk }
 
 with Fs, Disk, FileInfo, FileControl = FakeDisk.new()
@@ -88,6 +87,12 @@ test "so does whatever can't be read or listed in place of their folder" {
 test "so does a file that a pattern found in a folder that can't be searched" {
   Litter.unsearchable_folder.leave_as("budi")
   expect fails_alone("class/budi/main.gil")
+}
+
+test "a file that can't be read is named as the teacher wrote it" {
+  Fs.files["budi.gil"] = []
+  file_details.chmod("budi.gil", 0)
+  expect fails_alone("budi.gil")
 }
 
 test "a name that doesn't exist stops the lesson" {
