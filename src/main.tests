@@ -1370,3 +1370,68 @@ test "a file or a folder that's swapped with a pipe, at any moment, only fails i
       or result.stdout.contains("== Pupil budi ==\nfailed: can't read ")
   })
 }
+
+test "what an earlier check printed doesn't change a later verdict" with scenarios {
+  with_empty_class(() => {
+    line = "satu dua tiga empat lima enam tujuh delapan sembilan sepuluh"
+    write_file(
+      "budi.gil",
+      `
+        fn idle() {}
+        fn peek() { output(start(idle)) }
+        fn safe() { return run(start(peek), 20, 100) }
+        fn count() { for i in 0..8 { print("LINE") } }
+        `.replace("LINE", line),
+    )
+    write_file("checks.txt", "safe() == \"failed\"\ncount() == nothing\nsafe() == \"failed\"\n")
+    expect run_command("budi.gil --checks checks.txt") == CommandResult {
+      stdout: "== Pupil budi ==\n" + "| {line}\n".repeat(8) + `
+        done
+
+        == Checks ==
+        check 1, safe(): passed by 1 of 1
+        check 2, count(): passed by 1 of 1
+        check 3, safe(): passed by 1 of 1
+
+        Pupil           Result  Passed        Steps  Peak cells
+        budi            done       3/3          139         200
+        (whole lesson)  done                    254         264
+        (allowed)                       100,000,000   4,000,000
+
+        `,
+    }
+  })
+}
+
+test "asking for the output of a task that isn't a pupil's takes one step" with scenarios {
+  with_empty_class(() => {
+    write_file(
+      "ani.gil",
+      `
+        fn idle() {}
+        fn peek() { output(start(idle)) }
+        fn cost() {
+          let t = start(peek)
+          run(t, 1000, 1000)
+          return [steps(t), problem(t)]
+        }
+        print(cost())
+        print(cost())
+        `,
+    )
+    expect run_command("ani.gil") == CommandResult {
+      stdout: `
+        == Pupil ani ==
+        | [11, "only a pupil's task has a name and an output of its own"]
+        | [11, "only a pupil's task has a name and an output of its own"]
+        done
+
+        Pupil           Result        Steps  Peak cells
+        ani             done             82         145
+        (whole lesson)  done            197         209
+        (allowed)               100,000,000   4,000,000
+
+        `,
+    }
+  })
+}
