@@ -148,3 +148,32 @@ fn Machine.give_verdict(edit self, take verdict: Verdict) {
     @running().marking().stage = :paying(steps_per_check)
   }
 }
+
+// What earlier checks leave behind is in their pupil's seat. No service's price or answer depends
+// on the seats, unless it's asked about a whole program, as only a policy can.
+pub proof fn ignores_earlier_checks(
+  one: Machine,
+  other: Machine,
+  service: Service,
+  arguments: [Value],
+) {
+  require identical(one.tasks, other.tasks) and identical(one.functions, other.functions)
+  require one.chain == other.chain and identical(one.meter, other.meter)
+  require one.seats.size == other.seats.size
+  require every seat in one.seats { arguments.first() != Value.task(seat.task) }
+  require every seat in other.seats { arguments.first() != Value.task(seat.task) }
+
+  claim if one.work_for(service, arguments) returns a
+      and other.work_for(service, arguments) returns b {
+    a == b
+  }
+
+  claim if one.finding(service, arguments) returns a
+      and other.finding(service, arguments) returns b {
+    identical(a, b)
+  }
+
+  claim if one.finding(service, arguments) fails made {
+    other.finding(service, arguments) fails same and made == same
+  }
+}

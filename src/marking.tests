@@ -96,3 +96,22 @@ test "a check shares its dice with its tasks, and keeps its place in them when i
   policy = `while run(pupils[0], 1, 999) != "done" { random(6) }`
   expect marked(`program prints "71\n94\n86"`, [source], policy).pupils[0].verdicts == [:passed]
 }
+
+// The helper's steps, storage and ending are its check's answer, and so show in the verdict.
+test "no builtin, used rightly or wrongly, fares differently after another check" {
+  service = each(Service.all)
+  first = each("task", "idle", "6")
+  arguments = [first, "99", "99"].first_items(max(service.least_arguments, Int(service.takes_more)))
+  source = `
+    fn idle() {}
+    fn helper() { let task = start(idle); return CALL }
+    fn probe() {
+      let t = start(helper)
+      if run(t, 999, 999) == "done" { return [steps(t), memory(t), answer(t)] }
+      return [steps(t), memory(t), problem(t)]
+    }
+    fn busy() { for i in 0..50 { print(start(idle), random(100)) } }
+    `.replace("CALL", "{service.name}({arguments.join(", ")})")
+  verdicts = marked("probe() == 0\nbusy() == nothing\nprobe() == 0", [source]).pupils[0].verdicts
+  expect verdicts[1] == :passed and verdicts[2] == verdicts[0]
+}
