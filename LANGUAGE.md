@@ -106,6 +106,8 @@ Each operation is a step: fetching a value, applying an operator, storing, calli
 | `run` | 1 for each descendant that was paused along with the task |
 | `variables` | 4 for each value that the paused call holds |
 
+Calling `output` on a task that isn't a pupil's is a mistake, and takes no extra steps.
+
 ### What takes storage
 
 | Thing | Cells |

@@ -1,7 +1,6 @@
 # Notes
 
 ## Open questions
-- Should a pupil's checks share one sequence of random numbers? A task shares its program's, and a check is a child of its pupil's task. But a verdict would then depend on the earlier checks' draws, against rule 10. So each check starts again from the seed, and two checks of `dice()` get the same rolls. The seed is taken as part of the check, so --seed can change a verdict.
 - Should a file named `--` ever stop the lesson? Only the arguments before `--` are to be refused. But under `giliran * --checks ../checks.txt`, files named `--` and `--checks` would turn the option into a pupil, against rule 14. So `--` is refused too if it's a file, and a later argument that begins with `--` repeats a name after it, or is a path below that name. Options, then `--` and then one pattern never give that.
 - Should a pupil's file be given up on after some time? On Linux, a pupil's running process can hold a lease on their file, and opening it then waits for the system to break the lease, by default for 45 seconds a file. That strains rule 14, but a time limit would make the report depend on the clock, against rule 13. So the lesson waits.
 - Should a variable named `random` hide the builtin? It doesn't, as with every other builtin, so `random = random(6)` works. But an older program that keeps a function in a variable or parameter of that name, and calls it, now gets the builtin.

@@ -149,8 +149,8 @@ fn Machine.give_verdict(edit self, take verdict: Verdict) {
   }
 }
 
-// What earlier checks leave behind is in their pupil's seat. No service's price or answer depends
-// on the seats, unless it's asked about a whole program, as only a policy can.
+// What earlier checks leave behind is in their pupil's seat. No service's price, and no answer to a
+// question, depends on the seats, unless it's asked about a whole program, as only a policy can.
 pub proof fn ignores_earlier_checks(
   one: Machine,
   other: Machine,

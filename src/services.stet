@@ -119,7 +119,8 @@ fn Machine.work_for(self, service: Service, arguments: [Value]) -> Int {
     :start => task_cells
     :run => @work_on_child(arguments[0], task => task.waking_work())
     :variables => @work_on_child(arguments[0], task => @inspected(task).listing_work())
-    :output => @work_on_child(arguments[0], task => cells_for_bytes(@seats[task.seat].output.size))
+    // Asking any other task is a mistake, whose price mustn't tell what its program has printed.
+    :output => cells_for_bytes(@pupil_seat(arguments).output.size) catch _ { 0 }
     :discard | :my_steps | :name | :status | :answer | :problem | :steps | :memory | :line => 0
     :random => 0
   }
