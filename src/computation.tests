@@ -195,3 +195,24 @@ test "a copy of a list takes storage, but reading it or passing it doesn't" {
   expect run(fill + `fn f(b) { b[0] = 1 }; f(a)`).peak_cells > 2000
   expect answer(`let a = [1]; while true { a = [a, a] }`) == "out of memory"
 }
+
+test "calls of a variable that's named like a builtin" {
+  (source, expected) = each(
+    (`let len = 1; if false { len(1, 2) }; return 3`, "3"),
+    (`let len = 1; return len(1, 2)`, "line 1: 'len' takes 1 argument, but got 2"),
+    (`let start = 1; start()`, "line 1: 'start' takes at least 1 argument, but got 0"),
+    (`let len = 1; return len(1 / 0, 2)`, "line 1: can't divide by zero"),
+    (`let len = "ab"; len(len); return len`, `"ab"`),
+    (`let len = "ab"; len(len) + 1`, "line 1: nothing is done with this value"),
+    (`if true { let len = f }; return len("ab")`, "2"),
+    (`if true { let len = f }; len("ab")`, "line 1: nothing is done with this value"),
+    (`let push = f; let pop = f; let a = [1]; push(a, 2); pop(a); return a`, "[1]"),
+    (`let pop = f; return pop([1])`, "line 1: 'pop' gives no value, so it needs a line of its own"),
+    (
+      `fn len(a) {}; let len = 1; return len("ab")`,
+      "line 1: expected a function, but got a number",
+    ),
+  )
+
+  expect answer(`fn f(a) { return 7 }; ` + source) == expected
+}

@@ -1,6 +1,7 @@
 // The rules that must always hold, tried on random programs.
 import random
 import ./checks { Expected }
+import ./code { Primitive }
 import ./samples
 
 const whole = Allowance { steps: 4000, cells: 2000 }
@@ -364,4 +365,63 @@ test "the random checks end in every way" {
   }
 
   expect seen == Set.of(["steps", "memory", "failed", "answered", "printed"])
+}
+
+// The builtins that a variable can stand in for.
+fn callable_names() -> List<Text> {
+  names: List<Text> = Service.all.map(service => "{service.name}")
+  names + [Primitive.len, Primitive.text].map(primitive => "{primitive.name}")
+}
+
+// What an owner sees of a program before each of its steps, and how it ends.
+fn watched(source: Str) -> (Text, Outcome) {
+  policy = `
+    let p = pupils[0]
+    while status(p) == "needs steps" { print(line(p), memory(p)); run(p, 1, 999) }
+    `
+  pupil = Pupil { name: "p", source: :text(source) }
+  lesson = run_lesson(policy, [pupil], Allowance { steps: 99_999, cells: 9999 })
+  (lesson.teacher.output, lesson.pupils[0])
+}
+
+test "a variable that holds a function is called in the same way, whatever its name" {
+  name = each(callable_names())
+  arguments = each("", "1", "\n[2],\n1 / 0", "1, 2, 3", "NAME(1, 2, 3), NAME, 3")
+  use = each(
+    `let NAME = f; return NAME(ARGUMENTS)`,
+    `fn g(NAME) { NAME(ARGUMENTS); return [NAME(ARGUMENTS)[0]] }; return g(f)`,
+    `for NAME in [f, h] { NAME(ARGUMENTS) }`,
+    `let NAME = 0; NAME = h; return NAME(ARGUMENTS)`,
+  )
+  source =
+    `fn f(a, b, c) { return [c, b, a] }; fn h() {}` + "\n" + use.replace("ARGUMENTS", arguments)
+  expect watched(source.replace("NAME", name)) == watched(source.replace("NAME", "plain"))
+}
+
+test "a variable that holds anything else makes no difference to the builtin" {
+  name = each(callable_names())
+  count = if Service.from_name(name) is some(service) { service.least_arguments } else { 1 }
+  arguments = [each("t", "f", "6", "\n\"abc\""), "9", "99"].first_items(count).join(", ")
+  source = "fn f() \{}; fn g(NAME, t) \{ return {name}({arguments}\n) }\n"
+    + "return g({each("0", "[f]")}, start(f))"
+  expect watched(source.replace("NAME", name)) == watched(source.replace("NAME", "plain"))
+}
+
+test "a random program fares the same if its variables are named like the builtins it calls" (
+  seed: Int,
+) {
+  source = samples.program(seed)
+  names = callable_names()
+  (alike, plain) =
+    (names.join(" = 0; let "), names.map(name => name.upper_ascii()).join(" = 0; let "))
+  outcomes = [alike, plain].map(declared => {
+    pupil = Pupil {
+      name: "p",
+      source: :text(source.replace("let tasks =", "let {declared} = 0; let tasks =")),
+    }
+
+    run_lesson(`run(pupils[0], 3000, 1500)`, [pupil], whole).pupils[0]
+  })
+
+  expect outcomes[0] == outcomes[1]
 }
