@@ -38,7 +38,7 @@ Every variable has its own value. Changing a list never changes another variable
 | `text(x)` | The text that `print` would show |
 | `random(n)` | A number from 0 to n - 1, where n is from 1 to 1,000,000. So `random(6) + 1` rolls a die |
 
-A program's own function comes before a builtin of the same name. A variable doesn't.
+A program's own function comes before a builtin of the same name. So does a variable or a parameter, while it holds a function, and that call costs what any other does. While it holds anything else, the builtin is called, so `random = random(6)` works. A wrong number of arguments is then a mistake at that call, and not a syntax error. No variable comes before `push` or `pop`.
 
 ### Random numbers
 

@@ -3,7 +3,6 @@
 ## Open questions
 - Should a file named `--` ever stop the lesson? Only the arguments before `--` are to be refused. But under `giliran * --checks ../checks.txt`, files named `--` and `--checks` would turn the option into a pupil, against rule 14. So `--` is refused too if it's a file, and a later argument that begins with `--` repeats a name after it, or is a path below that name. Options, then `--` and then one pattern never give that.
 - Should a pupil's file be given up on after some time? On Linux, a pupil's running process can hold a lease on their file, and opening it then waits for the system to break the lease, by default for 45 seconds a file. That strains rule 14, but a time limit would make the report depend on the clock, against rule 13. So the lesson waits.
-- Should a variable named `random` hide the builtin? It doesn't, as with every other builtin, so `random = random(6)` works. But an older program that keeps a function in a variable or parameter of that name, and calls it, now gets the builtin.
 
 ## Rules that must always hold
 1. One pupil's program can't spoil the lesson for the others, whether it loops forever, hoards storage, prints without end or makes no sense. However large their file is, the class still gets its report.
@@ -20,10 +19,13 @@
 12. `random(n)` never gives a number below 0 or above n - 1.
 13. The same files and options always give the same report.
 14. Nothing that a pupil leaves in the class's folder hangs the lesson or replaces my options.
+15. Calling a variable that holds a function reaches that function, `push` and `pop` apart.
 
 ## Other rules that a user would notice
 LANGUAGE.md has the rules of the language.
 - The language's words and messages are in English. Texts and comments may be in any language.
+- `len(x)` or `text(x)` may be a statement by itself where a variable has that name. If it holds no function, the builtin's answer is dropped.
+- If a program has both a function and a variable with a builtin's name, the builtin is out of reach. Calling that variable when it holds no function is a mistake.
 - A child's storage is capped, and isn't set aside. So an owner that promises more than it has can run out itself, even the teacher.
 - Since the least room runs out first, an owner that's nearly full is paused by a request that its child would be refused anyway. It can then need more storage than its peak shows.
 - A pupil's file that's over the limit in README.md fails with `the file has more than 12,000 bytes; see --memory`, giving that lesson's limit, rounded down. At 1,000,000 there's no `; see --memory`.

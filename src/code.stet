@@ -27,6 +27,11 @@ pub type Op =
   | service(Service, arguments: Int)
   | call(arguments: Int)  // the function is below its arguments
   | give_back             // returns from the function
+  // A call of a name that's both a builtin's and a variable's is compiled both ways. These two are
+  // passed over, and cost nothing, unless the variable at `slot` holds a function.
+  | load_callee(slot: Int)
+  | call_instead(slot: Int, arguments: Int)  // returns to after the builtin, which comes next
+  | refuse(message: Frozen<Text>)            // stands for a builtin that can't take those arguments
 
 // The builtins that only work on values.
 pub table Primitive | arguments: Int {

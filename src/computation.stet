@@ -49,7 +49,17 @@ fn Computation.instruction(self, functions: [Function]) -> read Instruction {
   functions[@frame.function].code[@frame.next]
 }
 
-pub fn Computation.line(self, functions: [Function]) -> Int { @instruction(functions).line }
+// The line of the next operation that takes a step.
+pub fn Computation.line(self, functions: [Function]) -> Int {
+  code = functions[@frame.function].code[@frame.next..]
+  next = code.first_where(instruction => not @passes_over(instruction.op))
+  next?.line else panic("a function ends by returning")
+}
+
+fn Computation.passes_over(self, op: Op) -> Bool {
+  op is :load_callee(slot) | :call_instead(slot, _)
+    and @stack.slots[@frame.base + slot].value is not :function(_)
+}
 
 // Returns a name and a value for each variable in scope in the innermost call, oldest first.
 pub fn Computation.variables(self, functions: [Function]) -> Value {
@@ -86,16 +96,20 @@ pub fn Computation.advance(edit self, functions: [Function], edit meter: Meter) 
 inline fn Computation.try_operation(edit self, functions: [Function], edit meter: Meter) -> Stop? {
   op = @instruction(functions).op
   if op is :service(service, count) { return :needs(service, count) }
-  if not @is_priced() { @set_price(@work(op)) }
+  if not @is_priced() {
+    if @work(op) is some(work) { @set_price(work) } else { @owed = 0 }
+  }
+
   @pay(edit meter)
   next = @execute(op, functions, edit meter) else return :finished
   @go_to(next)
   none
 }
 
-// Returns the number of cells that the operation may have to go through.
-fn Computation.work(self, op: Op) -> Int {
+// Returns the number of cells that the operation may have to go through, or none if it's free.
+fn Computation.work(self, op: Op) -> Int? {
   match op {
+    :load_callee(_) | :call_instead(_, _) if @passes_over(op) => none
     :binary(operator) => operator.work(@stack.peek(1), @stack.peek(0))
     :index => lists.scanning_work(@stack.peek(1))
     :length => lists.scanning_work(@stack.peek(0))
@@ -166,7 +180,8 @@ fn Computation.execute(edit self, op: Op, functions: [Function], edit meter: Met
 
   match op {
     :constant(value) => @stack.replace(edit meter, 0, Slot.borrowed(value))
-    :load(slot) => {
+    :load_callee(_) | :call_instead(_, _) if @passes_over(op) => {}
+    :load(slot) | :load_callee(slot) => {
       @stack.replace(edit meter, 0, Slot.borrowed(@stack.slots[@frame.base + slot].value))
     }
     :keep => @put(edit meter, 1, @stack.peek(0))
@@ -208,8 +223,10 @@ fn Computation.execute(edit self, op: Op, functions: [Function], edit meter: Met
     :length => @put(edit meter, 1, :number(lists.length(@stack.peek(0))))
     :to_text => @put(edit meter, 1, Value.of_text(@stack.peek(0).display()))
     :service(_, _) => panic("the machine carries out services")
-    :call(count) => {
+    :refuse(message) => fail mistake(message.value)
+    :call(count) | :call_instead(_, count) => {
       function = callable(@stack.peek(count), count, functions)
+      if op is :call_instead(_, _) { @frame.next += 1 }
       @callers.push(@frame)
       @frame = Frame { function, base: @stack.slots.size - count }
       return 0

@@ -142,8 +142,8 @@ fn Compiler.named_value(edit self) {
 
 type Builtin = primitive(Primitive) | service(Service)
 
-// Returns the builtin that's called next. A program's own function hides a builtin, but a variable
-// doesn't, since names such as `text` are too good to reserve.
+// Returns the builtin that's called next. A program's own function hides a builtin. A variable
+// only does while it holds a function, since names such as `text` are too good to reserve.
 fn Compiler.next_builtin(self) -> Builtin? {
   :name(name) = @next() else return none
   if @tokens[@at + 1].kind != :mark(:open_paren) or @function_numbers.has(name) { return none }
@@ -151,23 +151,36 @@ fn Compiler.next_builtin(self) -> Builtin? {
   :service(try Service.from_name(name))
 }
 
+// If a variable has the builtin's name, which of them is called is only known as the program runs.
+// That variable can't change while the arguments are worked out.
 fn Compiler.builtin_call(edit self, builtin: Builtin) {
-  @at += 2
+  name = @require_name()
+  variable: Int? = if builtin is :primitive(:push | :pop) { none } else { @body.slot_of.get(name) }
+  if variable is some(slot) { @emit(:load_callee(slot)) }
+  @require_mark(:open_paren)
   count = @expression_list(:close_paren)
+  if variable is some(slot) { @emit(:call_instead(slot, count)) }
+  @emit(@builtin_op(builtin, count) catch error {
+    if variable is none { fail error }
+    :refuse(Frozen.of(error.message))
+  })
+}
+
+fn Compiler.builtin_op(self, builtin: Builtin, count: Int) -> Op {
   match builtin {
     :service(service) => {
       @check_count(service.name, count, service.least_arguments, service.takes_more)
-      @emit(:service(service, count))
+      :service(service, count)
     }
     :primitive(primitive) => {
       @check_count(primitive.name, count, primitive.arguments, false)
-      @emit(match primitive {
+      match primitive {
         :len => :length
         :text => :to_text
         // A borrowed slot relies on this: no variable can change in the middle of an expression.
         :push | :pop =>
           fail @error("'{primitive.name}' gives no value, so it needs a line of its own")
-      })
+      }
     }
   }
 }

@@ -287,7 +287,7 @@ test "a task draws only when it has paid for the call, which needs no more stora
   expect transcript(source) == "needs steps 71 needs steps 86\ndone 94\n"
 }
 
-test "a function named random hides the builtin, but a variable doesn't" {
+test "a function named random hides the builtin, but a variable that holds a number doesn't" {
   expect transcript(`print(random()); fn random() { return 4 }`) == "4\n"
   expect transcript(`let random = random(100); print(random, random(100))`) == "71 94\n"
 }

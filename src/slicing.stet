@@ -22,7 +22,9 @@ fn tried(take computation: Computation, functions: [Function], take meter: Meter
 }
 
 fn Computation.price(self, functions: [Function]) -> Int {
-  1 + @work(@instruction(functions).op) / cells_per_step
+  op = @instruction(functions).op
+  if @passes_over(op) { return 0 }
+  1 + (@work(op) else 0) / cells_per_step
 }
 
 // No operation is carried out until its whole price has been paid.

@@ -24,6 +24,11 @@ alone nested done
 alone too_nested failed
 { printf 'let a = [0]; for i in 0..199 { a = [a] }; a'; repeat '[0]' 199; echo ' = 1'; } > path.gil
 alone path done
+{ printf 'let len = 0; let text = 0; while true { let n = '; repeat 'len(text(' 99; printf 1
+  repeat '))' 99; echo ' }'; } > named_alike.gil
+alone named_alike 'out of steps'
+{ printf 'fn f() {}; let len = f;'; repeat 'len();' 166000; } > calls.gil
+alone calls done
 echo 'let a = []; for i in 0..600000 { a = [a] }; if a == a { return a }' > deep_list.gil
 alone deep_list done
 echo 'fn f() { f() }; f()' > recursion.gil
