@@ -53,6 +53,8 @@ proof fn ends_alike(
       identical(a.ending, b.ending) and identical(a.computation, b.computation)
     }
   } by {
+    // Without this first split, the proof takes ten times as long.
+    cases fresh.passes_over(fresh.instruction(functions).op)
     cases fresh.instruction(functions).op
   }
 }
