@@ -1,25 +1,18 @@
 # Notes
 
-## Open questions
-- Should a file named `--` ever stop the lesson? Only the arguments before `--` are to be refused. But under `giliran * --checks ../checks.txt`, files named `--` and `--checks` would turn the option into a pupil, against rule 14. So `--` is refused too if it's a file, and a later argument that begins with `--` repeats a name after it, or is a path below that name. Options, then `--` and then one pattern never give that.
-- Should a pupil's file be given up on after some time? On Linux, a pupil's running process can hold a lease on their file, and opening it then waits for the system to break the lease, by default for 45 seconds a file. That strains rule 14, but a time limit would make the report depend on the clock, against rule 13. So the lesson waits.
-
 ## Rules that must always hold
-1. One pupil's program can't spoil the lesson for the others, whether it loops forever, hoards storage, prints without end or makes no sense. However large their file is, the class still gets its report.
-2. Starting children never gains me time or storage: whatever a child uses counts against every ancestor.
+1. One pupil can't spoil the lesson for the others, whether their program loops forever, hoards storage, prints without end or makes no sense. However large their file is, the class still gets its report, and nothing that they leave in the class's folder hangs the lesson or replaces the teacher's options.
+2. Starting children never gains time or storage: whatever a child uses counts against every ancestor. So whatever a check uses counts against its pupil and the lesson.
 3. No program ever spends more steps, or holds more storage, than it was allowed.
 4. When allowances run out together, control returns to the outermost owner.
-5. My program gives the same output and step count however it is cut into slices.
+5. A whole program gives the same output and step count however it is cut into slices. So does each of its tasks, except that one can get other random numbers if its owner or a sibling draws between its turns.
 6. The report shows what each pupil really printed and spent, and no pupil can forge a line of it.
-7. Unless --width is 0, no line of the report is wider than it, whatever a pupil prints, returns or names their file.
-8. Joining each `+ ` line to the one before, without that mark, gives exactly the report of --width 0.
-9. A check passes only if that pupil's code really gave that answer or output within the check's allowance.
-10. Once judged, a verdict depends only on the pupil's file and that check with its allowance and the seed: never on the policy, the slices, classmates or other checks.
-11. Whatever a check uses counts against its pupil and the lesson.
-12. `random(n)` never gives a number below 0 or above n - 1.
-13. The same files and options always give the same report.
-14. Nothing that a pupil leaves in the class's folder hangs the lesson or replaces my options.
-15. Calling a variable that holds a function reaches that function, `push` and `pop` apart.
+7. Unless --width is 0, no line of the report is wider than it, whatever a pupil prints, returns or names their file. Joining each `+ ` line to the one before, without that mark, gives exactly the report of --width 0.
+8. A check passes only if that pupil's code really gave that answer or output within the check's allowance.
+9. Once judged, a verdict depends only on the pupil's file and that check with its allowance and the seed: never on the policy, the slices, classmates or other checks.
+10. `random(n)` never gives a number below 0 or above n - 1.
+11. The same files and options always give the same report.
+12. Calling a variable that holds a function reaches that function, `push` and `pop` apart.
 
 ## Other rules that a user would notice
 LANGUAGE.md has the rules of the language.
@@ -50,4 +43,3 @@ LANGUAGE.md has the rules of the language.
 - A check is only judged `out of memory` as it runs if its pupil has more room left than it has. Otherwise the pupil runs out, and their later checks wait too. That happens with the default 10,000 cells under policies/short-first.gil.
 - The 200 bytes of a call count its name and all its arguments together. A printed line in a check's reason is written, and cut, as a text is.
 - The policy and each pupil have a sequence of their own, and all start from the same seed. A pupil's function that the policy calls or starts draws from the policy's.
-- With `random`, rule 5 is about a whole program. One of its tasks can get other numbers if its owner or a sibling draws between its turns.
