@@ -1,12 +1,11 @@
 // The rules that must always hold, tried on random programs.
 import random
 import ./checks { Expected }
+import ./classroom { class_of, lesson }
 import ./code { Primitive }
 import ./samples
 
 const whole = Allowance { steps: 4000, cells: 2000 }
-
-fn sample_pupil(seed: Int) -> Pupil { Pupil { name: "p", source: :text(samples.program(seed)) } }
 
 fn recount(value: Value) -> Int {
   match value {
@@ -128,7 +127,7 @@ test "every operation and builtin is charged for what it leaves on the stack" {
   expect Service.all.all(service => tour.contains("{service.name}("))
 
   source = `fn f(a) { print(a) }; let b = [[1], 2]; run(start(f, b), 9, 99); while true {}`
-  var machine = Machine.new(tour, [Pupil { name: "ani", source: :text(source) }], whole)
+  var machine = Machine.new(tour, class_of([source]), whole)
   machine.audit_steps(whole.steps)
   expect machine.into_lesson(whole).teacher.ending is :done(_)
 }
@@ -143,7 +142,7 @@ test "a task gives back its spare memory before it runs a child" {
 }
 
 test "a random program is charged for all that it holds, after every step" (seed: Int) {
-  var machine = Machine.new(`run(pupils[0], 999, 1500)`, [sample_pupil(seed)], whole)
+  var machine = Machine.new(`run(pupils[0], 999, 1500)`, class_of([samples.program(seed)]), whole)
   machine.audit_steps(400)
 }
 
@@ -163,7 +162,7 @@ test "a program ends the same way however its steps and storage are doled out" (
 
   spent = machine.tasks.at(machine.teacher()).account.steps
   machine.run(Allowance { steps: whole.steps - spent, cells: whole.cells })
-  expect machine.into_lesson(whole) == run_lesson(source, [], whole)
+  expect machine.into_lesson(whole) == lesson(source, [], whole)
 }
 
 // Whether a task was paused by a request that one of its descendants has no room for either.
@@ -181,7 +180,7 @@ fn Machine.has_greedy_descendant(self, id: TaskId) -> Bool {
 // for too much, since it's whoever has the least room that runs out.
 fn resume_by_cells(source: Str) {
   small = Allowance { steps: whole.steps, cells: 400 }
-  unpaused = run_lesson(source, [], small)
+  unpaused = lesson(source, [], small)
   expected = unpaused.teacher.account
   var machine = Machine.new(source, [], small)
   for cells in 0..=small.cells {
@@ -204,19 +203,13 @@ test "so does one whose peak is in an assignment, or whose child asks for too mu
   resume_by_cells(samples.program_without_dice(33))
 }
 
-fn outcomes(policy: Str, pupils: [Pupil]) -> List<Outcome> {
-  lesson = run_lesson(policy, pupils, Allowance { steps: 10_000_000, cells: 100_000 })
-  expect lesson.teacher.ending is :done(_)
-  lesson.pupils
-}
-
 type Turn = Int where 1 <= it <= 200
 
 test "pupils who take turns fare as each would alone, without pauses" (
   seeds: [Int; 3],
   turn: Turn,
 ) {
-  pupils = seeds.map(sample_pupil)
+  sources = seeds.map(samples.program)
   in_turns = `
     for round in 0..1200 / TURN + 1 {
       for pupil in pupils {
@@ -226,8 +219,13 @@ test "pupils who take turns fare as each would alone, without pauses" (
       }
     }
     `.replace("TURN", "{turn}")
-  alone = pupils.flat_map(pupil => outcomes(`run(pupils[0], 1200, 2000)`, [pupil]))
-  expect outcomes(in_turns, pupils) == alone
+  together = lesson(in_turns, sources)
+  expect together.teacher.ending is :done(_) and together.pupils.size == sources.size
+  for at, source in sources {
+    alone = lesson(`run(pupils[0], 1200, 2000)`, [source])
+    expect alone.teacher.ending is :done(_)
+    expect together.pupils[at] == Outcome { ..alone.pupils[0], name: "p{at}" }
+  }
 }
 
 test "a lesson never uses more than it's allowed, however little that is" (
@@ -237,12 +235,13 @@ test "a lesson never uses more than it's allowed, however little that is" (
 ) {
   policy = `for pupil in pupils { run(pupil, 9999, 9999) }`
   allowance = Allowance { steps, cells }
-  lesson = run_lesson(policy, seeds.map(sample_pupil), allowance) catch TooLittleStorage(storage) {
+  sources = seeds.map(samples.program)
+  result = lesson(policy, sources, allowance) catch TooLittleStorage(storage) {
     expect cells < storage.needed and storage.needed == 105
     return
   }
 
-  for outcome in lesson.pupils + [lesson.teacher] {
+  for outcome in result.pupils + [result.teacher] {
     expect outcome.account.steps <= steps and outcome.account.peak_cells <= cells
   }
 }
@@ -253,9 +252,8 @@ test "a program with a slip in it never stops the lesson, wherever it's inspecte
     for i in 0..200 { run(pupil, 1, 2000); variables(pupil); line(pupil); problem(pupil) }
     run(pupils[1], 9, 99)
     `
-  slipped = Pupil { name: "budi", source: :text(samples.damaged_program(seed)) }
-  next = Pupil { name: "ani", source: :text(`print("Halo")`) }
-  expect outcomes(policy, [slipped, next])[1].output == "Halo\n"
+  result = lesson(policy, [samples.damaged_program(seed), `print("Halo")`])
+  expect result.teacher.ending is :done(_) and result.pupils[1].output == "Halo\n"
 }
 
 // Without this, the tests above could pass on programs that never got going.
@@ -333,8 +331,8 @@ test "a check fares as its call would alone, and its pupil pays for all of it" (
     }
     `.replace("TURN", "{turn}")
   alone = trials(seeds[1])
-  var machine =
-    Machine.new(policy, seeds.map(sample_pupil), whole, checks: alone.map(one => one.check))
+  class = class_of(seeds.map(samples.program))
+  var machine = Machine.new(policy, class, whole, checks: alone.map(one => one.check))
   var rng = random.new(seeds[0])
   for _ in 0..40 {
     held = machine.tasks.at(machine.teacher()).account.cells
@@ -343,12 +341,12 @@ test "a check fares as its call would alone, and its pupil pays for all of it" (
   }
 
   machine.run(Allowance { steps: 1_000_000, cells: 100_000 })
-  lesson = machine.into_lesson(whole)
-  pupil = lesson.pupils[1]
+  result = machine.into_lesson(whole)
+  pupil = result.pupils[1]
   expect pupil.ending == :done(none) and pupil.verdicts == alone.map(one => one.verdict)
   expect pupil.output == alone.map(one => one.output).join("")
   expect pupil.account.steps == alone.sum(one => 9 + one.steps)
-  expect lesson.teacher.account.steps > lesson.pupils.sum(outcome => outcome.account.steps)
+  expect result.teacher.account.steps > result.pupils.sum(outcome => outcome.account.steps)
 }
 
 test "the random checks end in every way" {
@@ -373,16 +371,11 @@ fn callable_names() -> List<Text> {
   names + [Primitive.len, Primitive.text].map(primitive => "{primitive.name}")
 }
 
-// What an owner sees of a program before each of its steps, and how it ends.
-fn watched(source: Str) -> (Text, Outcome) {
-  policy = `
-    let p = pupils[0]
-    while status(p) == "needs steps" { print(line(p), memory(p)); run(p, 1, 999) }
-    `
-  pupil = Pupil { name: "p", source: :text(source) }
-  lesson = run_lesson(policy, [pupil], Allowance { steps: 99_999, cells: 9999 })
-  (lesson.teacher.output, lesson.pupils[0])
-}
+// This policy prints what an owner sees of a program before each of its steps.
+const watcher = `
+  let p = pupils[0]
+  while status(p) == "needs steps" { print(line(p), memory(p)); run(p, 1, 999) }
+  `
 
 test "a variable that holds a function is called in the same way, whatever its name" {
   name = each(callable_names())
@@ -395,7 +388,8 @@ test "a variable that holds a function is called in the same way, whatever its n
   )
   source =
     `fn f(a, b, c) { return [c, b, a] }; fn h() {}` + "\n" + use.replace("ARGUMENTS", arguments)
-  expect watched(source.replace("NAME", name)) == watched(source.replace("NAME", "plain"))
+  expect lesson(watcher, [source.replace("NAME", name)])
+    == lesson(watcher, [source.replace("NAME", "plain")])
 }
 
 test "a variable that holds anything else makes no difference to the builtin" {
@@ -404,7 +398,8 @@ test "a variable that holds anything else makes no difference to the builtin" {
   arguments = [each("t", "f", "6", "\n\"abc\""), "9", "99"].first_items(count).join(", ")
   source = "fn f() \{}; fn g(NAME, t) \{ return {name}({arguments}\n) }\n"
     + "return g({each("0", "[f]")}, start(f))"
-  expect watched(source.replace("NAME", name)) == watched(source.replace("NAME", "plain"))
+  expect lesson(watcher, [source.replace("NAME", name)])
+    == lesson(watcher, [source.replace("NAME", "plain")])
 }
 
 test "a random program fares the same if its variables are named like the builtins it calls" (
@@ -415,12 +410,8 @@ test "a random program fares the same if its variables are named like the builti
   (alike, plain) =
     (names.join(" = 0; let "), names.map(name => name.upper_ascii()).join(" = 0; let "))
   outcomes = [alike, plain].map(declared => {
-    pupil = Pupil {
-      name: "p",
-      source: :text(source.replace("let tasks =", "let {declared} = 0; let tasks =")),
-    }
-
-    run_lesson(`run(pupils[0], 3000, 1500)`, [pupil], whole).pupils[0]
+    declaring = source.replace("let tasks =", "let {declared} = 0; let tasks =")
+    lesson(`run(pupils[0], 3000, 1500)`, [declaring]).pupils[0]
   })
 
   expect outcomes[0] == outcomes[1]

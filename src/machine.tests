@@ -1,9 +1,4 @@
-const plenty = Allowance { steps: 1_000_000, cells: 100_000 }
-
-fn lesson(policy: Str, sources: [Str], allowance: Allowance = plenty) -> Lesson {
-  pupils = List.filled_by(sources.size, at => Pupil { name: "p{at}", source: :text(sources[at]) })
-  run_lesson(policy, pupils, allowance) catch e { panic("the lesson can't start: {e}") }
-}
+import ./classroom { lesson, plenty }
 
 // Returns what the program printed, followed by its problem or what it ran out of.
 fn Outcome.transcript(self) -> Text {
@@ -253,7 +248,7 @@ fn Outcome.answer_cells(self) -> Int {
 test "the answers of discarded pupils don't pile up beyond the lesson's storage" {
   source = `let a = [0]; for i in 0..14 { a = [a, a] }; return a`
   policy = `for pupil in pupils { run(pupil, 999, 199_000); discard(pupil) }`
-  result = lesson(policy, List.filled(9, source[..]), Allowance { steps: 9999, cells: 200_000 })
+  result = lesson(policy, List.filled(9, source), Allowance { steps: 9999, cells: 200_000 })
   expect result.pupils.all(pupil => pupil.ending is :done(_))
   expect result.pupils.sum(pupil => pupil.answer_cells()) <= 200_000
 }

@@ -2,7 +2,7 @@
 import file_details
 import sim
 import server/scenarios { CommandResult, run_command, start_command, write_file }
-import ./machine { Lesson }
+import ./classroom { lesson }
 import ./samples
 import ./value { Excerpt }
 
@@ -363,8 +363,8 @@ fn endless_call(value: Str, count: Int) -> Text {
     + "share({value})"
 }
 
-fn Troublemaker.pupil(self) -> Pupil {
-  source: Text = match self {
+fn Troublemaker.source(self) -> Text {
+  match self {
     :spinner => `while true {}`
     :hoarder => `let a = [0]; while true { a = [a, a, a, a, a, a, a, a, a] }`
     :chatterer => `while true { print("aku") }`
@@ -378,8 +378,6 @@ fn Troublemaker.pupil(self) -> Pupil {
     :namer => "let {"x".repeat(40_000)} = 1; while true \{}"
     :declarer => endless_call("1", 500)
   }
-
-  Pupil { name: @name, source: :text(source) }
 }
 
 type Classmates = List<Troublemaker> where it.size <= 4
@@ -390,41 +388,35 @@ test "under the default policy, classmates can't change how a pupil fares" (
   steps: u16,
   cells: u16,
 ) {
-  pupil = Pupil { name: "ani", source: :text(samples.program(seed)) }
-  unruly = classmates.map(mate => mate.pupil())
-  quiet = classmates.map(mate => Pupil { name: mate.name, source: :text("") })
+  source = samples.program(seed)
+  unruly = classmates.map(mate => mate.source())
+  quiet: List<Text> = classmates.map(_ => "")
 
   // The policy itself needs this much for each pupil.
   size = classmates.size + 1
   allowance = Allowance { steps: 250 * size + steps, cells: 100 + 60 * size + cells }
-  lesson = machine.run_lesson(default_policy, unruly + [pupil], allowance)
-  expect lesson.teacher.ending == :done(none)
-  expect lesson.pupils.last()
-    == machine.run_lesson(default_policy, quiet + [pupil], allowance).pupils.last()
-  expect lesson.pupils.sum(each_pupil => each_pupil.account.steps) < lesson.teacher.account.steps
+  result = lesson(default_policy, unruly + [source], allowance)
+  expect result.teacher.ending == :done(none)
+  expect result.pupils.last() == lesson(default_policy, quiet + [source], allowance).pupils.last()
+  expect result.pupils.sum(pupil => pupil.account.steps) < result.teacher.account.steps
 }
 
 const policies = embed "../policies/"
 
-// Returns the lesson, with the least that NOTES.md says the example policy needs for two pupils.
-fn lesson_for_two(policy: [u8], first: Pupil) -> Lesson {
-  ani = Pupil { name: "ani", source: :text(`print("Halo"); let n = 1; while true {}`) }
-  machine.run_lesson(policy.utf8_lossy(), [first, ani], Allowance {
-    steps: 400_000,
-    cells: 321_000,
-  })
-}
+// The least that NOTES.md says the example policy needs for two pupils.
+const enough_for_two = Allowance { steps: 400_000, cells: 321_000 }
 
 test "no classmate stops any of our policies, or changes how the next pupil fares under it" {
-  (_, policy) = policies[each(0..policies.size)]
-  calm = lesson_for_two(policy, Pupil { name: "quiet", source: :text("") })
+  policy = policies[each(0..policies.size)].1.utf8_lossy()
+  next = `print("Halo"); let n = 1; while true {}`
+  calm = lesson(policy, ["", next], enough_for_two)
   for mate in Troublemaker.all {
-    lesson = lesson_for_two(policy, mate.pupil())
-    expect lesson.teacher.ending == :done(none) and lesson.pupils[1] == calm.pupils[1]
+    result = lesson(policy, [mate.source(), next], enough_for_two)
+    expect result.teacher.ending == :done(none) and result.pupils[1] == calm.pupils[1]
 
     // What the policy says of the pupil is still there, and early enough for the report to show it.
-    expect lesson.teacher.output.lines().last() == calm.teacher.output.lines().last()
-    expect lesson.teacher.output.size < 400
+    expect result.teacher.output.lines().last() == calm.teacher.output.lines().last()
+    expect result.teacher.output.size < 400
   }
 }
 
@@ -433,16 +425,16 @@ const short_first: Str = embed "../policies/short-first.gil"
 
 test "the example class, under the example policy" {
   pupils = example_class.map(((name, bytes)) => Pupil { name, source: :text(bytes.utf8_lossy()) })
-  lesson = machine.run_lesson(short_first, pupils, Allowance { steps: 200_000, cells: 20_000 })
-  expect lesson.teacher.output.lines() == [
+  result = machine.run_lesson(short_first, pupils, Allowance { steps: 200_000, cells: 20_000 })
+  expect result.teacher.output.lines() == [
     "round 1 eko.gil: failed",
     "round 2 citra.gil: done",
     "round 3 ani.gil: done",
     "round 4 dewi.gil: needs memory",
     `budi.gil is stuck at line 5 with [["n", 10]]`,
   ]
-  expect lesson.pupils[0].output == "Bilangan prima: [2, 3, 5, 7, 11, 13, 17, 19, 23, 29]\n"
-  expect lesson.pupils[2].ending == :done(Excerpt { text: "300", is_cut: false })
+  expect result.pupils[0].output == "Bilangan prima: [2, 3, 5, 7, 11, 13, 17, 19, 23, 29]\n"
+  expect result.pupils[2].ending == :done(Excerpt { text: "300", is_cut: false })
 }
 
 test "checks that can't be used stop the lesson with exit code 2" with scenarios {
@@ -881,15 +873,12 @@ test "a long answer is cut, and a lesson that runs out leaves a check unjudged" 
 }
 
 test "no classmate stops any of our policies from marking the next pupil" {
-  (_, policy) = policies[each(0..policies.size)]
-  exercise = checks.parse("allow 20_000 steps, 9_000 cells\nprogram == 1\nfactorial(5) == 120")
-  ani = Pupil { name: "ani", source: :text(factorial) }
-  allowance = Allowance { steps: 400_000, cells: 321_000 }
+  policy = policies[each(0..policies.size)].1.utf8_lossy()
+  exercise = "allow 20_000 steps, 9_000 cells\nprogram == 1\nfactorial(5) == 120"
   for mate in Troublemaker.all {
-    lesson =
-      machine.run_lesson(policy.utf8_lossy(), [mate.pupil(), ani], allowance, checks: exercise)
-    expect lesson.teacher.ending == :done(none)
-    expect lesson.pupils[1].verdicts is [:wrong_answer(_, _), :passed]
+    result = lesson(policy, [mate.source(), factorial], enough_for_two, exercise)
+    expect result.teacher.ending == :done(none)
+    expect result.pupils[1].verdicts is [:wrong_answer(_, _), :passed]
   }
 }
 

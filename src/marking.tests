@@ -1,20 +1,16 @@
-import ./checks
+import ./classroom { lesson }
 
-const ample = Allowance { steps: 1_000_000, cells: 100_000 }
 const one_by_one = `for pupil in pupils { run(pupil, 99_999, 20_000) }`
 
-fn marked(exercise: Str, sources: [Text], policy: Str = one_by_one) -> Lesson {
-  pupils = sources.map(source => Pupil { name: "p", source: :text(source) })
-  run_lesson(policy, pupils, ample, checks: checks.parse(exercise))
-}
-
 fn passes(exercise: Str, source: Text) -> List<Bool> {
-  marked(exercise, [source]).pupils[0].verdicts.map(verdict => verdict == :passed)
+  pupil = lesson(one_by_one, [source], exercise: exercise).pupils[0]
+  pupil.verdicts.map(verdict => verdict == :passed)
 }
 
 test "a check calls only the pupil's own function, and the top level doesn't run" {
   policy = `fn f() { return 1 }; ` + one_by_one
-  result = marked("f() == 1\nlen([]) == 0", [`fn f() { return 1 }; print(1)`, "let f = 1"], policy)
+  exercise = "f() == 1\nlen([]) == 0"
+  result = lesson(policy, [`fn f() { return 1 }; print(1)`, "let f = 1"], exercise: exercise)
   missing =
     Verdict.not_done(:failed(Problem { line: none, message: "there is no such function" }), 0)
   expect result.pupils[0].verdicts == [:passed, missing] and result.pupils[0].output == ""
@@ -36,12 +32,13 @@ test "the right output doesn't pass unless the check is done" {
 test "a check that's allowed too little to begin is judged, and the next one runs" {
   (allowance, lacks) = each(("0 steps, 99 cells", Resource.steps), ("99 steps, 32 cells", :memory))
   exercise = "allow {allowance}\nprogram == 1\nallow 2 steps, 34 cells\nprogram == 1"
-  expect marked(exercise, ["return 1"]).pupils[0].verdicts
+  expect lesson(one_by_one, ["return 1"], exercise: exercise).pupils[0].verdicts
     == [:not_done(:unfinished(lacks, 1), 0), :passed]
 }
 
 test "a check that ends on its pupil's last step is judged" {
-  result = marked("program == 1", ["return 1"], `print(run(pupils[0], 11, 99), answer(pupils[0]))`)
+  policy = `print(run(pupils[0], 11, 99), answer(pupils[0]))`
+  result = lesson(policy, ["return 1"], exercise: "program == 1")
   expect result.teacher.output == "done nothing\n" and result.pupils[0].verdicts == [:passed]
 }
 
@@ -50,8 +47,8 @@ test "a check that runs out together with its pupil is only paused" {
     each((`while true {}`, "109, 999", "110, 999"), (`fn f() { f() }; f()`, "999, 83", "999, 84"))
 
   exercise = "allow 100 steps, 50 cells\nprogram == 1"
-  expect marked(exercise, [source], "run(pupils[0], {together})").pupils[0].verdicts == []
-  expect marked(exercise, [source], "run(pupils[0], {more})").pupils[0].verdicts.size == 1
+  expect lesson("run(pupils[0], {together})", [source], exercise: exercise).pupils[0].verdicts == []
+  expect lesson("run(pupils[0], {more})", [source], exercise: exercise).pupils[0].verdicts.size == 1
 }
 
 test "a pupil with no room for a check waits for it, and pays only once" {
@@ -59,20 +56,21 @@ test "a pupil with no room for a check waits for it, and pays only once" {
     let p = pupils[0]
     for cells in [65, 65, 66, 67] { print(run(p, 99, cells), steps(p), memory(p), line(p)) }
     `
-  expect marked("program == 1", ["return 1"], policy).teacher.output.lines() == [
+  expect lesson(policy, ["return 1"], exercise: "program == 1").teacher.output.lines() == [
     "needs memory 9 33 nothing",
     "needs memory 9 33 nothing",
     "needs memory 10 66 1",
     "done 11 33 nothing",
   ]
 
-  expect marked("program == 1", [""], "run(pupils[0], 99, 65)").pupils[0].ending
+  expect lesson("run(pupils[0], 99, 65)", [""], exercise: "program == 1").pupils[0].ending
     == :unfinished(:memory, none)
 }
 
 test "a judged check's tasks are freed, but what they printed stays charged" {
   source = `fn f() { print("12345678"); while true {} }; run(start(f), 9999, 999)`
-  pupil = marked("allow 99 steps, 999 cells\nprogram == 1", [source]).pupils[0]
+  exercise = "allow 99 steps, 999 cells\nprogram == 1"
+  pupil = lesson(one_by_one, [source], exercise: exercise).pupils[0]
   expect pupil.output == "12345678\n" and pupil.account.cells == 35 and pupil.account.steps == 108
 }
 
@@ -80,7 +78,7 @@ test "a policy pays to wake the check under way, and to list its variables" {
   (statement, price) = each(("run(p, 0, 999)", 5 + 1), ("variables(p)", 3 + 4 * 3))
   policy = "let p = pupils[0]; run(p, 9, 999); let before = my_steps()\n"
     + "{statement}; print(my_steps() - before - 2, variables(p))"
-  expect marked("f(1, 2, 3) == 1", [`fn f(a, b, c) {}`], policy).teacher.output
+  expect lesson(policy, [`fn f(a, b, c) {}`], exercise: "f(1, 2, 3) == 1").teacher.output
     == "{price} " + `[["a", 1], ["b", 2], ["c", 3]]` + "\n"
 }
 
@@ -94,7 +92,8 @@ test "each check rolls from the seed, however the one before it ended" {
 test "a check shares its dice with its tasks, and keeps its place in them when it's paused" {
   source = `fn roll() { print(random(100)) }; roll(); run(start(roll), 99, 99); roll()`
   policy = `while run(pupils[0], 1, 999) != "done" { random(6) }`
-  expect marked(`program prints "71\n94\n86"`, [source], policy).pupils[0].verdicts == [:passed]
+  result = lesson(policy, [source], exercise: `program prints "71\n94\n86"`)
+  expect result.pupils[0].verdicts == [:passed]
 }
 
 // The helper's steps, storage and ending are its check's answer, and so show in the verdict.
@@ -112,6 +111,7 @@ test "no builtin, used rightly or wrongly, fares differently after another check
     }
     fn busy() { for i in 0..50 { print(start(idle), random(100)) } }
     `.replace("CALL", "{service.name}({arguments.join(", ")})")
-  verdicts = marked("probe() == 0\nbusy() == nothing\nprobe() == 0", [source]).pupils[0].verdicts
+  exercise = "probe() == 0\nbusy() == nothing\nprobe() == 0"
+  verdicts = lesson(one_by_one, [source], exercise: exercise).pupils[0].verdicts
   expect verdicts[1] == :passed and verdicts[2] == verdicts[0]
 }

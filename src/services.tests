@@ -1,4 +1,5 @@
 // The prices in LANGUAGE.md, for every operator and builtin.
+import ./classroom { lesson }
 import ./code { Primitive }
 import ./operators { Operator }
 
@@ -21,10 +22,10 @@ const workshop = `
 
 // Returns the steps that a statement takes in the workshop.
 fn price(statement: Str) -> Int {
-  pupil = Pupil { name: "ani", source: :text("print(\"{"x".repeat(799)}\"); return 1") }
+  source = "print(\"{"x".repeat(799)}\"); return 1"
   policy = "{workshop}\n{statement}\nreturn my_steps() - before"
-  lesson = run_lesson(policy, [pupil], Allowance { steps: 99_999, cells: 9999 })
-  :done(some(answer)) = lesson.teacher.ending else panic("the statement has a mistake")
+  teacher = lesson(policy, [source]).teacher
+  :done(some(answer)) = teacher.ending else panic("the statement has a mistake")
   steps = answer.text.to_int() else panic("the answer is a number")
   steps - 2  // Keeping `before` is a step, and so is asking again.
 }

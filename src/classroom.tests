@@ -1,0 +1,21 @@
+// How the tests start a lesson, when they don't go through the command.
+import ./checks
+import ./machine { Lesson, Pupil, run_lesson }
+import ./meter { Allowance }
+
+pub const plenty = Allowance { steps: 1_000_000, cells: 100_000 }
+
+// The pupils are named p0, p1 and so on.
+pub fn class_of(sources: [Text]) -> List<Pupil> {
+  List.filled_by(sources.size, at => Pupil { name: "p{at}", source: :text(sources[at]) })
+}
+
+// `exercise` is the text of a file of checks.
+pub fn lesson(
+  policy: Str,
+  sources: [Text],
+  allowance: Allowance = plenty,
+  exercise: Str = "",
+) -> Lesson {
+  run_lesson(policy, class_of(sources), allowance, checks: checks.parse(exercise))
+}
