@@ -3,24 +3,27 @@ import file_details
 import sim
 import server/scenarios { CommandResult, run_command, start_command, write_file }
 import ./classroom { lesson }
+import ./litter { Litter }
 import ./samples
 import ./value { Excerpt }
 
-fn with_class(scene: fn()) {
-  scenarios.run(
-    main,
-    autostart: false,
-    files: [
-      ("class/ani.gil", "print(\"Halo\", 6 * 7)\nreturn [1]\n"),
-      ("class/budi.gil", "let n = 0\nwhile true \{}\n"),
-      ("class/notes.txt", "not a program"),
-    ],
-    scene,
-  )
+// Runs the scene on a simulated machine, whose command is the real main and whose disk starts with
+// these files.
+pub fn with_command(files: [(Text, Text)] = [], scene: fn()) {
+  scenarios.run(main, autostart: false, () => {
+    for (path, text) in files { write_file(path, text) }
+    scene()
+  })
 }
 
+pub const small_class: List<(Text, Text)> = [
+  ("class/ani.gil", "print(\"Halo\", 6 * 7)\nreturn [1]\n"),
+  ("class/budi.gil", "let n = 0\nwhile true \{}\n"),
+  ("class/notes.txt", "not a program"),
+]
+
 test "an endless loop only uses its own share" with scenarios {
-  with_class(() => {
+  with_command(small_class, () => {
     expect run_command("class --steps 10000 --memory 1000") == CommandResult {
       stdout: `
         == Pupil ani ==
@@ -42,7 +45,7 @@ test "an endless loop only uses its own share" with scenarios {
 }
 
 test "a policy decides who runs, and isn't taken for a pupil" with scenarios {
-  with_class(() => {
+  with_command(small_class, () => {
     write_file("class/turns.gil", `run(pupils[1], 5, 99); print(len(pupils), steps(pupils[1]))`)
     result = run_command("class --policy class/turns.gil")
     expect result.exit_code == 0 and result.stdout.starts_with("== Pupil ani ==\nnever ran\n")
@@ -56,7 +59,7 @@ test "a policy that doesn't finish still gets its report, and exit code 1" with 
     (`run(pupils[0], 99, 99); run(pupils[2], 1, 1)`, "failed at line 1: there is no position 2"),
   )
 
-  with_class(() => {
+  with_command(small_class, () => {
     write_file("turns", policy)
     result = run_command("class --policy turns --steps 999")
     expect result.exit_code == 1 and result.stderr == "giliran: the policy didn't finish\n"
@@ -66,7 +69,7 @@ test "a policy that doesn't finish still gets its report, and exit code 1" with 
 }
 
 test "a file that isn't text only fails its pupil" with scenarios {
-  with_class(() => {
+  with_command(small_class, () => {
     write_file("class/budi.gil", [u8(255)])
     result = run_command("class")
     expect result.exit_code == 0 and result.stdout.contains("| Halo 42")
@@ -78,7 +81,7 @@ test "a file that isn't text only fails its pupil" with scenarios {
 fn padded(line: Str, bytes: Int) -> Text { "{line}\n#{"x".repeat(bytes - line.size - 3)}\n" }
 
 test "however small the lesson, a file may have 10,000 bytes" with scenarios {
-  with_class(() => {
+  with_command(small_class, () => {
     write_file("class/ani.gil", `print("Halo")`)
     write_file("class/budi.gil", padded(`print("fits")`, 10_000))
     write_file("class/citra.gil", padded(`print("é")`, 10_001))
@@ -108,7 +111,7 @@ test "however small the lesson, a file may have 10,000 bytes" with scenarios {
 }
 
 test "a pupil's file may have their share of --memory, and the policy's more" with scenarios {
-  with_class(() => {
+  with_command(small_class, () => {
     policy = `for p in pupils { print(name(p), run(p, 100, 100)) }`
     write_file("class/ani.gil", `print("Halo")`)
     write_file("class/budi.gil", padded(`print("fits")`, 12_000))
@@ -146,7 +149,7 @@ test "a pupil's file may have their share of --memory, and the policy's more" wi
 }
 
 test "files with the same name are told apart" with scenarios {
-  with_class(() => {
+  with_command(small_class, () => {
     write_file("ani.gil", "")
     report = run_command("class/ ani.gil --steps 999").stdout
     expect report.lines().filter(line => line.starts_with("=="))
@@ -156,7 +159,7 @@ test "files with the same name are told apart" with scenarios {
 
 test "a file's name can't forge a row, a classmate's name or a line that the policy prints"
     with scenarios {
-  with_class(() => {
+  with_command(small_class, () => {
     for name in ["(whole lesson)", "ani.gil", "x\nbudi"] { write_file("class/{name}.gil", "") }
     write_file("ani.gil", "")
     write_file("turns", "for pupil in pupils \{ print(name(pupil)) }")
@@ -186,7 +189,7 @@ test "a file's name can't forge a row, a classmate's name or a line that the pol
 
 test "a long line can't put a pupil's words where a verdict would be" with scenarios {
   gap = " ".repeat(78)
-  with_class(() => {
+  with_command(small_class, () => {
     write_file("budi.gil", "print(\"{gap}done, with the answer 42\")\nwhile true \{}\n")
     result = run_command("budi.gil --steps 10000")
     expect result == CommandResult {
@@ -211,7 +214,7 @@ test "a long line can't put a pupil's words where a verdict would be" with scena
 
 test "nor can a long name, which leaves classmates' rows as they were" with scenarios {
   long = "b".repeat(71)
-  with_class(() => {
+  with_command(small_class, () => {
     write_file("7b/ani.gil", `print("Halo")`)
     write_file("7b/{long}done.gil", "return 1 / 0")
     write_file("7b/{"c".repeat(41)}.gil", "")
@@ -243,7 +246,7 @@ test "nor can a long name, which leaves classmates' rows as they were" with scen
 
 test "at the least width, tabs and accents count for more, and the table is broken too"
     with scenarios {
-  with_class(() => {
+  with_command(small_class, () => {
     write_file(
       "ani.gil",
       """
@@ -288,7 +291,7 @@ test "at the least width, tabs and accents count for more, and the table is brok
 }
 
 test "breaking changes neither what --show counts nor what a policy reads" with scenarios {
-  with_class(() => {
+  with_command(small_class, () => {
     write_file("ani.gil", `print("abcdefghijklmnopqrstuvwxyz")`)
     write_file("turns", `run(pupils[0], 99, 99); print(len(output(pupils[0])))`)
     report = run_command("ani.gil --policy turns --width 20 --show 27").stdout
@@ -298,7 +301,7 @@ test "breaking changes neither what --show counts nor what a policy reads" with 
 
 test "a width that's negative or too narrow is refused" with scenarios {
   width = each(-80, -1, 1, 19)
-  with_class(() => {
+  with_command(small_class, () => {
     stderr = "giliran: --width: must be 0, or at least 20 (see --help)\n"
     expect run_command("class --width {width}") == CommandResult { exit_code: 2, stderr }
   })
@@ -318,13 +321,13 @@ test "a lesson that can't start exits with 2" with scenarios {
     ),
   )
 
-  with_class(() => {
+  with_command(small_class, () => {
     expect run_command(arguments) == CommandResult { exit_code: 2, stderr: "giliran: {message}\n" }
   })
 }
 
 test "a lesson starts if its tasks just fit" with scenarios {
-  with_class(() => {
+  with_command(small_class, () => {
     result = run_command("class/ani.gil --memory 71")
     expect result.exit_code == 1 and result.stdout.ends_with(`
       (whole lesson)  out of memory            1          71
@@ -335,7 +338,7 @@ test "a lesson starts if its tasks just fit" with scenarios {
 }
 
 test "a reader that goes away ends the tool with 141" with scenarios {
-  with_class(() => {
+  with_command(small_class, () => {
     process = start_command("class/ani.gil")
     process.close_output()
     expect process.wait_for_exit(1m) == 141
@@ -447,7 +450,7 @@ test "checks that can't be used stop the lesson with exit code 2" with scenarios
     ("f() == 1\n".repeat(101), "line 101 of the checks: there are more than 100 checks"),
   )
 
-  with_class(() => {
+  with_command(small_class, () => {
     write_file("checks.txt", exercise)
     expect run_command("class --checks checks.txt")
       == CommandResult { exit_code: 2, stderr: "giliran: {message}\n" }
@@ -456,16 +459,12 @@ test "checks that can't be used stop the lesson with exit code 2" with scenarios
 
 test "neither the checks nor the policy is taken for a pupil, even by name" with scenarios {
   places = each("class", "class/ani.gil class/budi.gil ./class/checks.gil class/turns.gil")
-  with_class(() => {
+  with_command(small_class, () => {
     write_file("class/checks.gil", "program == [1]")
     write_file("class/turns.gil", "run(pupils[0], 99, 99)")
     result = run_command("{places} --checks class/checks.gil --policy class/turns.gil")
     expect result.exit_code == 0 and result.stdout.contains("check 1, program: passed by 1 of 2\n")
   })
-}
-
-fn with_empty_class(scene: fn()) {
-  scenarios.run(main, autostart: false, files: [("class/notes.txt", "not a program")], scene)
 }
 
 const factorial = `
@@ -485,7 +484,7 @@ const counter = `
   `
 
 test "each pupil is told why they missed a check" with scenarios {
-  with_empty_class(() => {
+  with_command(() => {
     write_file("class/ani.gil", factorial)
     write_file(
       "class/budi.gil",
@@ -585,7 +584,7 @@ test "each pupil is told why they missed a check" with scenarios {
 }
 
 test "a check can ask for output, and can run the whole program" with scenarios {
-  with_empty_class(() => {
+  with_command(() => {
     write_file(
       "class/ani.gil",
       `
@@ -667,7 +666,7 @@ test "a check can ask for output, and can run the whole program" with scenarios 
 }
 
 test "a check gets exactly its allowance, even a step at a time" with scenarios {
-  with_empty_class(() => {
+  with_command(() => {
     write_file("class/ani.gil", factorial)
     write_file(
       "checks.txt",
@@ -706,7 +705,7 @@ test "a check gets exactly its allowance, even a step at a time" with scenarios 
 }
 
 test "a policy looks into the check under way, and can leave it unjudged" with scenarios {
-  with_empty_class(() => {
+  with_command(() => {
     write_file("class/ani.gil", counter)
     write_file("class/budi.gil", counter)
     write_file("class/citra.gil", counter)
@@ -770,7 +769,7 @@ test "a policy looks into the check under way, and can leave it unjudged" with s
 }
 
 test "a check's storage and output count against its pupil" with scenarios {
-  with_empty_class(() => {
+  with_command(() => {
     write_file(
       "class/ani.gil",
       `
@@ -822,7 +821,7 @@ test "a check's storage and output count against its pupil" with scenarios {
 }
 
 test "a long answer is cut, and a lesson that runs out leaves a check unjudged" with scenarios {
-  with_empty_class(() => {
+  with_command(() => {
     write_file(
       "class/ani.gil",
       `
@@ -885,7 +884,7 @@ test "no classmate stops any of our policies from marking the next pupil" {
 const example_exercise = embed "../examples/factorial/"
 
 test "the example exercise" with scenarios {
-  with_empty_class(() => {
+  with_command(() => {
     for (name, bytes) in example_exercise { write_file("class/{name}", bytes) }
     result = run_command("class --checks class/checks.gil")
     expect result.exit_code == 0 and result.stdout.contains(`
@@ -898,7 +897,7 @@ test "the example exercise" with scenarios {
 
 test "a seed that's out of range is refused" with scenarios {
   seed = each(-1, 0, 2_147_483_647)
-  with_class(() => {
+  with_command(small_class, () => {
     stderr = "giliran: --seed: must be from 1 to 2,147,483,646 (see --help)\n"
     expect run_command("class --seed {seed}") == CommandResult { exit_code: 2, stderr }
   })
@@ -906,7 +905,7 @@ test "a seed that's out of range is refused" with scenarios {
 
 test "so is one that's missing, or isn't a 64-bit whole number" with scenarios {
   seed = each("", "dadu", "1.5", "99999999999999999999")
-  with_class(() => {
+  with_command(small_class, () => {
     result = run_command("class --seed {seed}")
     expect result.exit_code == 2 and result.stdout == "" and result.stderr.contains("--seed")
   })
@@ -914,7 +913,7 @@ test "so is one that's missing, or isn't a 64-bit whole number" with scenarios {
 
 // 2027 * 48271 is 97,845,317.
 test "the seed reaches the policy and every check" with scenarios {
-  with_empty_class(() => {
+  with_command(() => {
     write_file("class/ani.gil", "return random(1000)")
     write_file("checks.txt", "program == 317\nprogram == 317")
     write_file("turns.gil", "run(pupils[0], 99, 99); print(random(1000))")
@@ -924,7 +923,7 @@ test "the seed reaches the policy and every check" with scenarios {
 }
 
 test "a pupil rolls dice, unless they have a function named random" with scenarios {
-  with_empty_class(() => {
+  with_command(() => {
     write_file(
       "class/ani.gil",
       `
@@ -962,7 +961,7 @@ test "a pupil rolls dice, unless they have a function named random" with scenari
 }
 
 test "the largest seed, and the most and fewest sides" with scenarios {
-  with_empty_class(() => {
+  with_command(() => {
     write_file("class/ani.gil", `print(random(1_000_000), random(1), random(1_000_000))`)
     expect run_command("class --seed 2147483646") == CommandResult {
       stdout: `
@@ -981,7 +980,7 @@ test "the largest seed, and the most and fewest sides" with scenarios {
 }
 
 test "tasks share their program's dice, and only a mistake leaves no draw behind" with scenarios {
-  with_empty_class(() => {
+  with_command(() => {
     write_file(
       "class/ani.gil",
       `
@@ -1021,7 +1020,7 @@ test "tasks share their program's dice, and only a mistake leaves no draw behind
 }
 
 test "mistakes with random" with scenarios {
-  with_empty_class(() => {
+  with_command(() => {
     write_file("class/ani.gil", `print(random(0))`)
     write_file("class/budi.gil", `print(random(1_000_001))`)
     write_file(
@@ -1061,7 +1060,7 @@ test "mistakes with random" with scenarios {
 }
 
 test "a policy can shuffle the turns" with scenarios {
-  with_empty_class(() => {
+  with_command(() => {
     write_file("class/ani.gil", `print("Halo")`)
     write_file("class/budi.gil", `print("Halo")`)
     write_file("class/citra.gil", `print("Halo")`)
@@ -1110,7 +1109,7 @@ test "a policy can shuffle the turns" with scenarios {
 }
 
 test "a check can roll dice" with scenarios {
-  with_empty_class(() => {
+  with_command(() => {
     write_file(
       "class/ani.gil",
       `
@@ -1158,20 +1157,13 @@ test "a check can roll dice" with scenarios {
 
 // Ani is right and Budi is wrong. He has left checks and a policy of his own, where no pattern sees
 // them.
-fn with_budis_files(scene: fn()) {
-  scenarios.run(
-    main,
-    autostart: false,
-    files: [
-      ("checks.txt", "f(3) == 6\n"),
-      ("ani.gil", "fn f(n) \{ return 2 * n }\n"),
-      ("budi.gil", "fn f(n) \{ return 0 }\n"),
-      (".k.gil", "f(3) == 0\n"),
-      (".p.gil", "run(pupils[1], 1000, 1000)\n"),
-    ],
-    scene,
-  )
-}
+const budis_files: List<(Text, Text)> = [
+  ("checks.txt", "f(3) == 6\n"),
+  ("ani.gil", "fn f(n) \{ return 2 * n }\n"),
+  ("budi.gil", "fn f(n) \{ return 0 }\n"),
+  (".k.gil", "f(3) == 0\n"),
+  (".p.gil", "run(pupils[1], 1000, 1000)\n"),
+]
 
 fn refusal(argument: Str) -> CommandResult {
   stderr = "giliran: \"{argument}\" could be an option or a file's name; "
@@ -1186,14 +1178,14 @@ test "an option that's also the path of a file or a folder is refused" with scen
     ("--steps=0/main.gil", "--steps=0", "--steps=0 ani.gil budi.gil"),
   )
 
-  with_budis_files(() => {
+  with_command(budis_files, () => {
     write_file(file, "")
     expect run_command(arguments) == refusal(argument)
   })
 }
 
 test "a name after -- is a pupil's, and one that isn't given doesn't matter" with scenarios {
-  with_budis_files(() => {
+  with_command(budis_files, () => {
     write_file("--checks=.k.gil", "")
     write_file("-x.gil", "fn f(n) \{ return 2 * n }\n")
     expect run_command("--checks=checks.txt -- -x.gil ani.gil budi.gil") == CommandResult {
@@ -1236,20 +1228,6 @@ table Trap      | path: Str {
   dashes        | "--"
 }
 
-type Entry = file | folder | broken_link | looping_link
-
-fn Entry.leave_at(self, name: Str) {
-  match self {
-    :file => write_file(name, "")
-    :folder => io.make_folders("./{name}")
-    :broken_link => file_details.make_symlink("nowhere", "./{name}")
-    :looping_link => {
-      file_details.make_symlink(".loop", ".loop")
-      file_details.make_symlink(".loop", "./{name}")
-    }
-  }
-}
-
 // What a shell makes of `*`.
 fn everything() -> Text {
   io.list_names(".").filter(name => not name.starts_with(".")).join(" ")
@@ -1265,7 +1243,7 @@ test "whatever a pupil's files are called, the teacher's options hold or the les
     with scenarios {
   first = each(0..Trap.all.size)
   traps = [Trap.all[first], Trap.all[each(first..Trap.all.size)]]
-  with_budis_files(() => {
+  with_command(budis_files, () => {
     for trap in traps { write_file(trap.path, "") }
     for option in ["--checks checks.txt", "--checks=checks.txt"] {
       for arguments in ["{option} {everything()}", "{everything()} {option}"] {
@@ -1289,14 +1267,14 @@ test "whatever a pupil's files are called, the teacher's options hold or the les
 
 test "such a name is refused whatever kind of thing has it" with scenarios {
   trap = each(Trap.all.filter(trap => trap != :dashes))
-  with_budis_files(() => {
-    each(Entry.all).leave_at(trap.path)
+  with_command(budis_files, () => {
+    each(Litter.all).leave_in(".", trap.path)
     expect run_command("{everything()} --checks checks.txt") == refusal(trap.path)
   })
 }
 
 test "an option that's no file's path is taken, whatever begins like it" with scenarios {
-  with_budis_files(() => {
+  with_command(budis_files, () => {
     write_file("--checks=./other", "")
     write_file("--", "")
     expect marks_truly(run_command("--checks=./checks.txt -- ani.gil budi.gil"))
@@ -1305,7 +1283,7 @@ test "an option that's no file's path is taken, whatever begins like it" with sc
 
 test "a path is refused if it's in a folder that a pattern can list, but that can't be searched"
     with scenarios {
-  with_budis_files(() => {
+  with_command(budis_files, () => {
     write_file("--checks=budi/k.gil", "")
     write_file("budi/k.gil", "f(3) == 0\n")
     file_details.chmod("--checks=budi", 0o444)
@@ -1315,7 +1293,7 @@ test "a path is refused if it's in a folder that a pattern can list, but that ca
 }
 
 test "a pupil's link to itself fails only them, in their place" with scenarios {
-  with_empty_class(() => {
+  with_command(() => {
     write_file("class/ani/ani.gil", "print(1)")
     file_details.make_symlink("budi", "class/budi")
     write_file("class/citra/citra.gil", "print(3)")
@@ -1342,7 +1320,7 @@ test "a file or a folder that's swapped with a pipe, at any moment, only fails i
     ("class/ani.gil budi", "budi"),
   )
   operation = each(1..=50)
-  with_class(() => {
+  with_command(small_class, () => {
     write_file("class/budi.gil", "")
     write_file("budi/budi.gil", "")
     file_details.make_pipe("pipe", 0o644)
@@ -1361,7 +1339,7 @@ test "a file or a folder that's swapped with a pipe, at any moment, only fails i
 }
 
 test "what an earlier check printed doesn't change a later verdict" with scenarios {
-  with_empty_class(() => {
+  with_command(() => {
     line = "satu dua tiga empat lima enam tujuh delapan sembilan sepuluh"
     write_file(
       "budi.gil",
@@ -1393,7 +1371,7 @@ test "what an earlier check printed doesn't change a later verdict" with scenari
 }
 
 test "asking for the output of a task that isn't a pupil's takes one step" with scenarios {
-  with_empty_class(() => {
+  with_command(() => {
     write_file(
       "ani.gil",
       `
@@ -1426,7 +1404,7 @@ test "asking for the output of a task that isn't a pupil's takes one step" with 
 }
 
 test "a variable that's named like a builtin is called if it holds a function" with scenarios {
-  with_empty_class(() => {
+  with_command(() => {
     write_file(
       "class/ani.gil",
       `
@@ -1485,7 +1463,7 @@ test "a variable that's named like a builtin is called if it holds a function" w
 }
 
 test "if it holds anything else, the builtin is called at its usual cost" with scenarios {
-  with_empty_class(() => {
+  with_command(() => {
     write_file(
       "ani.gil",
       `

@@ -1,48 +1,11 @@
 import system { FakeDisk }
+import ./litter { Litter }
 
 with Fs, Disk, FileInfo, FileControl = FakeDisk.new()
 
-// What a pupil may leave in the class's folder in place of a program.
-type Litter =
-  | broken_link
-  | looping_link
-  | link_to_long_name
-  | link_to_class
-  | link_to_locked_folder
-  | locked_file
-  | folder
-  | locked_folder
-  | unsearchable_folder
-  | pipe
-
-fn Litter.leave_as(self, name: Str) {
-  path: Path = "class/{name}"
-  match self {
-    :broken_link => file_details.make_symlink("nowhere", path)
-    :looping_link => file_details.make_symlink(system.any_path(name), path)
-    :link_to_long_name => file_details.make_symlink(system.any_path("x".repeat(300)), path)
-    :link_to_class => file_details.make_symlink(".", path)
-    :link_to_locked_folder => {
-      file_details.make_folder("locked", 0)
-      file_details.make_symlink("../locked", path)
-    }
-    :locked_file => {
-      io.save(path, "")
-      file_details.chmod(path, 0)
-    }
-    :folder => io.make_folders(path)
-    :locked_folder => file_details.make_folder(path, 0)
-    :unsearchable_folder => {
-      Fs.files["class/{name}/main.gil"] = []
-      file_details.chmod(path, 0o444)
-    }
-    :pipe => file_details.make_pipe(path, 0o644)
-  }
-}
-
 test "whatever a pupil leaves fails only them, whether the folder is named or each file in it" {
   Fs.files["class/ani.gil"] = concat(["print(1)"])
-  each(Litter.all).leave_as("budi.gil")
+  each(Litter.all.filter(litter => litter != :empty_file)).leave_in("class", "budi.gil")
 
   var class = Roll.new()
   if each(true, false) {
@@ -80,12 +43,13 @@ fn fails_alone(place: Str) -> Bool {
 
 test "so does whatever can't be read or listed in place of their folder" {
   io.make_folders("class")
-  each(Litter.all.filter(litter => litter is not :folder | :link_to_class)).leave_as("budi")
+  unusable = Litter.all.filter(litter => litter is not :empty_file | :folder | :link_to_class)
+  each(unusable).leave_in("class", "budi")
   expect fails_alone(each("class/budi", "class/budi/"))
 }
 
 test "so does a file that a pattern found in a folder that can't be searched" {
-  Litter.unsearchable_folder.leave_as("budi")
+  Litter.unsearchable_folder.leave_in("class", "budi")
   expect fails_alone("class/budi/main.gil")
 }
 
