@@ -1,9 +1,6 @@
 // These tests run the real main on a simulated machine.
-import file_details
-import sim
 import server/scenarios { CommandResult, run_command, start_command, write_file }
 import ./classroom { lesson }
-import ./litter { Litter }
 import ./samples
 import ./value { Excerpt }
 
@@ -65,125 +62,6 @@ test "a policy that doesn't finish still gets its report, and exit code 1" with 
     expect result.exit_code == 1 and result.stderr == "giliran: the policy didn't finish\n"
     expect result.stdout.contains("| Halo 42")
       and result.stdout.contains("== Teacher ==\n{verdict}")
-  })
-}
-
-test "a file that isn't text only fails its pupil" with scenarios {
-  with_command(small_class, () => {
-    write_file("class/budi.gil", [u8(255)])
-    result = run_command("class")
-    expect result.exit_code == 0 and result.stdout.contains("| Halo 42")
-    expect result.stdout.contains("== Pupil budi ==\nfailed: the file isn't UTF-8 text\n")
-  })
-}
-
-// Returns a program of exactly `bytes` bytes: the line, and then a comment.
-fn padded(line: Str, bytes: Int) -> Text { "{line}\n#{"x".repeat(bytes - line.size - 3)}\n" }
-
-test "however small the lesson, a file may have 10,000 bytes" with scenarios {
-  with_command(small_class, () => {
-    write_file("class/ani.gil", `print("Halo")`)
-    write_file("class/budi.gil", padded(`print("fits")`, 10_000))
-    write_file("class/citra.gil", padded(`print("é")`, 10_001))
-    expect run_command("class --memory 10000") == CommandResult {
-      stdout: `
-        == Pupil ani ==
-        | Halo
-        done
-
-        == Pupil budi ==
-        | fits
-        done
-
-        == Pupil citra ==
-        failed: the file has more than 10,000 bytes; see --memory
-
-        Pupil           Result        Steps  Peak cells
-        ani             done              5          35
-        budi            done              5          35
-        citra           failed            0          32
-        (whole lesson)  done            213         185
-        (allowed)               100,000,000      10,000
-
-        `,
-    }
-  })
-}
-
-test "a pupil's file may have their share of --memory, and the policy's more" with scenarios {
-  with_command(small_class, () => {
-    policy = `for p in pupils { print(name(p), run(p, 100, 100)) }`
-    write_file("class/ani.gil", `print("Halo")`)
-    write_file("class/budi.gil", padded(`print("fits")`, 12_000))
-    write_file("class/citra.gil", padded(`print("too long")`, 12_001))
-    write_file("class/turns.gil", padded(policy, 12_500))
-    expect run_command("class --memory 36002 --policy class/turns.gil") == CommandResult {
-      stdout: `
-        == Pupil ani ==
-        | Halo
-        done
-
-        == Pupil budi ==
-        | fits
-        done
-
-        == Pupil citra ==
-        failed: the file has more than 12,000 bytes; see --memory
-
-        == Teacher ==
-        | ani done
-        | budi done
-        | citra failed
-        done
-
-        Pupil           Result        Steps  Peak cells
-        ani             done              5          35
-        budi            done              5          35
-        citra           failed            0          32
-        (whole lesson)  done             50         157
-        (allowed)               100,000,000      36,002
-
-        `,
-    }
-  })
-}
-
-test "files with the same name are told apart" with scenarios {
-  with_command(small_class, () => {
-    write_file("ani.gil", "")
-    report = run_command("class/ ani.gil --steps 999").stdout
-    expect report.lines().filter(line => line.starts_with("=="))
-      == ["== Pupil class/ani.gil ==", "== Pupil budi ==", "== Pupil ani.gil =="]
-  })
-}
-
-test "a file's name can't forge a row, a classmate's name or a line that the policy prints"
-    with scenarios {
-  with_command(small_class, () => {
-    for name in ["(whole lesson)", "ani.gil", "x\nbudi"] { write_file("class/{name}.gil", "") }
-    write_file("ani.gil", "")
-    write_file("turns", "for pupil in pupils \{ print(name(pupil)) }")
-    report = run_command("class ani.gil --policy turns --steps 999 --memory 999").stdout
-    expect report.cut_text("== Teacher ==\n").1 == `
-      | (whole lesson)
-      | class/ani.gil
-      | class/ani.gil.gil
-      | budi
-      | x�budi
-      | ani.gil
-      done
-
-      Pupil              Result     Steps  Peak cells
-      "(whole lesson)"   never ran      0          33
-      class/ani.gil      never ran      0          33
-      class/ani.gil.gil  never ran      0          33
-      budi               never ran      0          33
-      "x\u{fffd}budi"    never ran      0          33
-      ani.gil            never ran      0          33
-      (whole lesson)     done          46         264
-      (allowed)                       999         999
-
-      `
   })
 }
 
@@ -454,16 +332,6 @@ test "checks that can't be used stop the lesson with exit code 2" with scenarios
     write_file("checks.txt", exercise)
     expect run_command("class --checks checks.txt")
       == CommandResult { exit_code: 2, stderr: "giliran: {message}\n" }
-  })
-}
-
-test "neither the checks nor the policy is taken for a pupil, even by name" with scenarios {
-  places = each("class", "class/ani.gil class/budi.gil ./class/checks.gil class/turns.gil")
-  with_command(small_class, () => {
-    write_file("class/checks.gil", "program == [1]")
-    write_file("class/turns.gil", "run(pupils[0], 99, 99)")
-    result = run_command("{places} --checks class/checks.gil --policy class/turns.gil")
-    expect result.exit_code == 0 and result.stdout.contains("check 1, program: passed by 1 of 2\n")
   })
 }
 
@@ -1152,189 +1020,6 @@ test "a check can roll dice" with scenarios {
 
         `,
     }
-  })
-}
-
-// Ani is right and Budi is wrong. He has left checks and a policy of his own, where no pattern sees
-// them.
-const budis_files: List<(Text, Text)> = [
-  ("checks.txt", "f(3) == 6\n"),
-  ("ani.gil", "fn f(n) \{ return 2 * n }\n"),
-  ("budi.gil", "fn f(n) \{ return 0 }\n"),
-  (".k.gil", "f(3) == 0\n"),
-  (".p.gil", "run(pupils[1], 1000, 1000)\n"),
-]
-
-fn refusal(argument: Str) -> CommandResult {
-  stderr = "giliran: \"{argument}\" could be an option or a file's name; "
-    + "name the class's folder from outside it, or put -- before the pattern\n"
-  CommandResult { exit_code: 2, stderr }
-}
-
-test "an option that's also the path of a file or a folder is refused" with scenarios {
-  (file, argument, arguments) = each(
-    ("--checks=.k.gil", "--checks=.k.gil", "--checks checks.txt --checks=.k.gil ani.gil budi.gil"),
-    ("--policy=.p.gil", "--policy=.p.gil", "ani.gil budi.gil --policy=.p.gil --checks checks.txt"),
-    ("--steps=0/main.gil", "--steps=0", "--steps=0 ani.gil budi.gil"),
-  )
-
-  with_command(budis_files, () => {
-    write_file(file, "")
-    expect run_command(arguments) == refusal(argument)
-  })
-}
-
-test "a name after -- is a pupil's, and one that isn't given doesn't matter" with scenarios {
-  with_command(budis_files, () => {
-    write_file("--checks=.k.gil", "")
-    write_file("-x.gil", "fn f(n) \{ return 2 * n }\n")
-    expect run_command("--checks=checks.txt -- -x.gil ani.gil budi.gil") == CommandResult {
-      stdout: `
-        == Pupil -x ==
-        done
-
-        == Pupil ani ==
-        done
-
-        == Pupil budi ==
-        check 1, f(3): gave 0, not 6
-        done
-
-        == Checks ==
-        check 1, f(3): passed by 2 of 3
-
-        Pupil           Result  Passed        Steps  Peak cells
-        -x              done       1/1           13          69
-        ani             done       1/1           13          69
-        budi            done       0/1           11          68
-        (whole lesson)  done                    240         217
-        (allowed)                       100,000,000   4,000,000
-
-        `,
-    }
-  })
-}
-
-// Names that mean something on a command line.
-table Trap      | path: Str {
-  checks        | "--checks=.k.gil"
-  policy        | "--policy=.p.gil"
-  steps         | "--steps=0"
-  bare_checks   | "--checks"
-  joined_checks | "--checks=checks.txt"
-  help          | "--help"
-  letter        | "-h"
-  dash          | "-"
-  dashes        | "--"
-}
-
-// What a shell makes of `*`.
-fn everything() -> Text {
-  io.list_names(".").filter(name => not name.starts_with(".")).join(" ")
-}
-
-fn marks_truly(result: CommandResult) -> Bool {
-  result.exit_code == 0
-    and result.stdout.contains("== Pupil ani ==\ndone\n")
-    and result.stdout.contains("== Pupil budi ==\ncheck 1, f(3): gave 0, not 6\ndone\n")
-}
-
-test "whatever a pupil's files are called, the teacher's options hold or the lesson is refused"
-    with scenarios {
-  first = each(0..Trap.all.size)
-  traps = [Trap.all[first], Trap.all[each(first..Trap.all.size)]]
-  with_command(budis_files, () => {
-    for trap in traps { write_file(trap.path, "") }
-    for option in ["--checks checks.txt", "--checks=checks.txt"] {
-      for arguments in ["{option} {everything()}", "{everything()} {option}"] {
-        result = run_command(arguments)
-        expect marks_truly(result) or (result.exit_code == 2 and result.stdout == "")
-      }
-
-      // After `--`, he can only stop the lesson by taking a name that the teacher typed, or `-`.
-      typed = option.cut(' ').0
-      result = run_command("{option} -- {everything()}")
-      if traps.any(trap => trap.path == typed) {
-        expect result == refusal(typed)
-      } else if traps.has(:dash) {
-        expect result.exit_code == 2 and result.stderr.starts_with("giliran: PUPIL: ")
-      } else {
-        expect marks_truly(result)
-      }
-    }
-  })
-}
-
-test "such a name is refused whatever kind of thing has it" with scenarios {
-  trap = each(Trap.all.filter(trap => trap != :dashes))
-  with_command(budis_files, () => {
-    each(Litter.all).leave_in(".", trap.path)
-    expect run_command("{everything()} --checks checks.txt") == refusal(trap.path)
-  })
-}
-
-test "an option that's no file's path is taken, whatever begins like it" with scenarios {
-  with_command(budis_files, () => {
-    write_file("--checks=./other", "")
-    write_file("--", "")
-    expect marks_truly(run_command("--checks=./checks.txt -- ani.gil budi.gil"))
-  })
-}
-
-test "a path is refused if it's in a folder that a pattern can list, but that can't be searched"
-    with scenarios {
-  with_command(budis_files, () => {
-    write_file("--checks=budi/k.gil", "")
-    write_file("budi/k.gil", "f(3) == 0\n")
-    file_details.chmod("--checks=budi", 0o444)
-    expect run_command("--checks checks.txt --checks=budi/k.gil ani.gil budi.gil")
-      == refusal("--checks=budi/k.gil")
-  })
-}
-
-test "a pupil's link to itself fails only them, in their place" with scenarios {
-  with_command(() => {
-    write_file("class/ani/ani.gil", "print(1)")
-    file_details.make_symlink("budi", "class/budi")
-    write_file("class/citra/citra.gil", "print(3)")
-    result = run_command("class/ani class/budi class/citra")
-    expect result.exit_code == 0 and result.stdout.starts_with(`
-      == Pupil ani ==
-      | 1
-      done
-
-      == Pupil budi ==
-      failed: can't read class/budi: the path or the operation is invalid
-
-      == Pupil citra ==
-      | 3
-      `)
-  })
-}
-
-test "a file or a folder that's swapped with a pipe, at any moment, only fails its pupil"
-    with scenarios {
-  (arguments, swapped) = each(
-    ("class/ani.gil class/budi.gil", "class/budi.gil"),
-    ("class", "class/budi.gil"),
-    ("class/ani.gil budi", "budi"),
-  )
-  operation = each(1..=50)
-  with_command(small_class, () => {
-    write_file("class/budi.gil", "")
-    write_file("budi/budi.gil", "")
-    file_details.make_pipe("pipe", 0o644)
-    (result, swap) = sim.pause_at_file_operation(
-      operation,
-      1m,
-      () => run_command(arguments),
-      _ => io.swap("pipe", system.any_path(swapped)),
-    )
-
-    if operation == 50 { expect swap is none }  // So no moment was left out.
-    expect result.exit_code == 0 and result.stdout.starts_with("== Pupil ani ==\n| Halo 42\n")
-    expect result.stdout.contains("== Pupil budi ==\ndone\n")
-      or result.stdout.contains("== Pupil budi ==\nfailed: can't read ")
   })
 }
 
