@@ -14,7 +14,7 @@ import ./report
 import ./roll { Roll }
 import ./screen { Width }
 
-const default_policy: Str = embed "../policies/equal-shares.gil"
+pub const default_policy: Str = embed "../policies/equal-shares.gil"
 
 type Places = List<cli.File> where it.size > 0, "name at least one file or folder"
 

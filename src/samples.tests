@@ -1,4 +1,5 @@
-// Writes random programs that use every part of the language, most of all tasks within tasks.
+// Programs for the tests. The random ones use every part of the language, most of all tasks within
+// tasks.
 import random
 
 const function_count = 4
@@ -90,3 +91,12 @@ fn Author.task_statement(edit self) -> Text {
     .replace("T", "tasks[len(tasks) - 1]")
   "if len(tasks) > 0 \{ {statement} }\n"
 }
+
+// A right factorial, whose top level prints if it is run.
+pub const factorial = `
+  fn factorial(n) {
+    if n == 0 { return 1 }
+    return n * factorial(n - 1)
+  }
+  print("never shown")
+  `
