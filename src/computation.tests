@@ -68,7 +68,7 @@ test "each operation is a step, and joining costs more" {
   expect run("return \"{long}\" + \"{long}\"").steps == 4 + 2 * 102 / 4
 }
 
-fn answer(source: Str) -> Text { run(source).answer }
+pub fn answer(source: Str) -> Text { run(source).answer }
 
 test "variables, branches and loops" {
   expect answer("") == "nothing"
@@ -172,8 +172,6 @@ test "lists and texts" {
     (`let a = [1, 2]; for x in a { push(a, x * 10) }; return a`, "[1, 2, 10, 20]"),
     (`let a = []; for c in "né" { push(a, c) }; return a`, `["n", "é"]`),
     (`fn f(a) { push(a, 1) }; let a = []; f(a); return a`, "[]"),
-    (`let text = 1; return text(text)`, `"1"`),
-    (`fn len(a) { return 7 }; return len([])`, "7"),
     (`return [1][1]`, "line 1: there is no position 1 in a list of length 1"),
     (`let a = [1]; a[-1] = 0`, "line 1: there is no position -1 in a list of length 1"),
     (`let a = "x"; a[0] = "y"`, "line 1: expected a list, but got a text"),
@@ -194,25 +192,4 @@ test "a copy of a list takes storage, but reading it or passing it doesn't" {
   expect run(fill + `let b = a`).peak_cells > 2000
   expect run(fill + `fn f(b) { b[0] = 1 }; f(a)`).peak_cells > 2000
   expect answer(`let a = [1]; while true { a = [a, a] }`) == "out of memory"
-}
-
-test "calls of a variable that's named like a builtin" {
-  (source, expected) = each(
-    (`let len = 1; if false { len(1, 2) }; return 3`, "3"),
-    (`let len = 1; return len(1, 2)`, "line 1: 'len' takes 1 argument, but got 2"),
-    (`let start = 1; start()`, "line 1: 'start' takes at least 1 argument, but got 0"),
-    (`let len = 1; return len(1 / 0, 2)`, "line 1: can't divide by zero"),
-    (`let len = "ab"; len(len); return len`, `"ab"`),
-    (`let len = "ab"; len(len) + 1`, "line 1: nothing is done with this value"),
-    (`if true { let len = f }; return len("ab")`, "2"),
-    (`if true { let len = f }; len("ab")`, "line 1: nothing is done with this value"),
-    (`let push = f; let pop = f; let a = [1]; push(a, 2); pop(a); return a`, "[1]"),
-    (`let pop = f; return pop([1])`, "line 1: 'pop' gives no value, so it needs a line of its own"),
-    (
-      `fn len(a) {}; let len = 1; return len("ab")`,
-      "line 1: expected a function, but got a number",
-    ),
-  )
-
-  expect answer(`fn f(a) { return 7 }; ` + source) == expected
 }

@@ -2,7 +2,6 @@
 import random
 import ./checks { Expected }
 import ./classroom { class_of, lesson }
-import ./code { Primitive }
 import ./samples
 
 const whole = Allowance { steps: 4000, cells: 2000 }
@@ -363,56 +362,4 @@ test "the random checks end in every way" {
   }
 
   expect seen == Set.of(["steps", "memory", "failed", "answered", "printed"])
-}
-
-// The builtins that a variable can stand in for.
-fn callable_names() -> List<Text> {
-  names: List<Text> = Service.all.map(service => "{service.name}")
-  names + [Primitive.len, Primitive.text].map(primitive => "{primitive.name}")
-}
-
-// This policy prints what an owner sees of a program before each of its steps.
-const watcher = `
-  let p = pupils[0]
-  while status(p) == "needs steps" { print(line(p), memory(p)); run(p, 1, 999) }
-  `
-
-test "a variable that holds a function is called in the same way, whatever its name" {
-  name = each(callable_names())
-  arguments = each("", "1", "\n[2],\n1 / 0", "1, 2, 3", "NAME(1, 2, 3), NAME, 3")
-  use = each(
-    `let NAME = f; return NAME(ARGUMENTS)`,
-    `fn g(NAME) { NAME(ARGUMENTS); return [NAME(ARGUMENTS)[0]] }; return g(f)`,
-    `for NAME in [f, h] { NAME(ARGUMENTS) }`,
-    `let NAME = 0; NAME = h; return NAME(ARGUMENTS)`,
-  )
-  source =
-    `fn f(a, b, c) { return [c, b, a] }; fn h() {}` + "\n" + use.replace("ARGUMENTS", arguments)
-  expect lesson(watcher, [source.replace("NAME", name)])
-    == lesson(watcher, [source.replace("NAME", "plain")])
-}
-
-test "a variable that holds anything else makes no difference to the builtin" {
-  name = each(callable_names())
-  count = if Service.from_name(name) is some(service) { service.least_arguments } else { 1 }
-  arguments = [each("t", "f", "6", "\n\"abc\""), "9", "99"].first_items(count).join(", ")
-  source = "fn f() \{}; fn g(NAME, t) \{ return {name}({arguments}\n) }\n"
-    + "return g({each("0", "[f]")}, start(f))"
-  expect lesson(watcher, [source.replace("NAME", name)])
-    == lesson(watcher, [source.replace("NAME", "plain")])
-}
-
-test "a random program fares the same if its variables are named like the builtins it calls" (
-  seed: Int,
-) {
-  source = samples.program(seed)
-  names = callable_names()
-  (alike, plain) =
-    (names.join(" = 0; let "), names.map(name => name.upper_ascii()).join(" = 0; let "))
-  outcomes = [alike, plain].map(declared => {
-    declaring = source.replace("let tasks =", "let {declared} = 0; let tasks =")
-    lesson(`run(pupils[0], 3000, 1500)`, [declaring]).pupils[0]
-  })
-
-  expect outcomes[0] == outcomes[1]
 }

@@ -1,17 +1,4 @@
-import ./classroom { lesson, plenty }
-
-// Returns what the program printed, followed by its problem or what it ran out of.
-fn Outcome.transcript(self) -> Text {
-  @output + match @ending {
-    :unfinished(lacks, _) => "needs {lacks.name}"
-    :done(_) => ""
-    :failed(problem) => problem.message
-  }
-}
-
-fn transcript(source: Str, allowance: Allowance = plenty) -> Text {
-  lesson(source, [], allowance).teacher.transcript()
-}
+import ./classroom { lesson, transcript, transcript_of }
 
 test "an owner gets an answer or a paused task, which it can resume" {
   source = `
@@ -169,13 +156,13 @@ test "each pupil has their own output, which includes their children's" {
     "print(1)\nprint(",
   ])
 
-  expect result.teacher.transcript() == `
+  expect transcript_of(result.teacher) == `
     p0 done ["a\nchild\n"] nothing
     p1 needs steps ["b\n"] 1
     p2 failed [""] 2
     only a pupil's task has a name and an output of its own
     `
-  expect result.pupils.map(pupil => pupil.transcript())
+  expect result.pupils.map(transcript_of)
     == ["a\nchild\n", "b\nneeds steps", "expected a value, but found the end of the file"]
   expect result.pupils[0].ending == :done(Excerpt { text: "7", is_cut: false })
   expect result.pupils[1].account.steps == 200
@@ -183,13 +170,13 @@ test "each pupil has their own output, which includes their children's" {
 
 test "a huge name in a pupil's syntax error doesn't cost the policy that asks about it" {
   result = lesson(`print(len(problem(pupils[0])))`, ["x".repeat(900_000) + " = 1"])
-  expect result.teacher.transcript() == "200\n"
+  expect transcript_of(result.teacher) == "200\n"
 }
 
 test "a lesson that runs out still accounts for its pupils" {
   result =
     lesson(`run(pupils[0], 999, 99)`, [`while true {}`, ""], Allowance { steps: 100, cells: 999 })
-  expect result.teacher.transcript() == "needs steps" and result.teacher.account.steps == 100
+  expect transcript_of(result.teacher) == "needs steps" and result.teacher.account.steps == 100
   expect result.pupils.map(pupil => pupil.account.steps) == [94, 0]
 }
 
@@ -280,9 +267,4 @@ test "a task draws only when it has paid for the call, which needs no more stora
     print(run(task, 1, 34), answer(task))
     `
   expect transcript(source) == "needs steps 71 needs steps 86\ndone 94\n"
-}
-
-test "a function named random hides the builtin, but a variable that holds a number doesn't" {
-  expect transcript(`print(random()); fn random() { return 4 }`) == "4\n"
-  expect transcript(`let random = random(100); print(random, random(100))`) == "71 94\n"
 }

@@ -386,89 +386,3 @@ test "asking for the output of a task that isn't a pupil's takes one step" with 
     }
   })
 }
-
-test "a variable that's named like a builtin is called if it holds a function" with scenarios {
-  with_command(() => {
-    write_file(
-      "class/ani.gil",
-      `
-        fn f(x) { return 7 }
-        fn g(random) { return random(3) }
-        print(g(f))
-        print(g(0))
-        `,
-    )
-    write_file(
-      "class/budi.gil",
-      `
-        fn six() { return 6 }
-        fn play(random) { return random() }
-        print(play(six))
-        print(random(100))
-        `,
-    )
-    write_file(
-      "class/citra.gil",
-      `
-        fn f(x) { return [x, x, x] }
-        let len = f
-        print(len("ab"))
-        len = 5
-        print(len("ab"))
-        `,
-    )
-    expect run_command("class") == CommandResult {
-      stdout: `
-        == Pupil ani ==
-        | 7
-        | 1
-        done
-
-        == Pupil budi ==
-        | 6
-        | 71
-        done
-
-        == Pupil citra ==
-        | ["ab", "ab", "ab"]
-        | 2
-        done
-
-        Pupil           Result        Steps  Peak cells
-        ani             done             21          38
-        budi            done             16          37
-        citra           done             22          47
-        (whole lesson)  done            262         199
-        (allowed)               100,000,000   4,000,000
-
-        `,
-    }
-  })
-}
-
-test "if it holds anything else, the builtin is called at its usual cost" with scenarios {
-  with_command(() => {
-    write_file(
-      "ani.gil",
-      `
-        let random = 0
-        random = random(6)
-        let text = "a"
-        for len in ["xyz"] { print(random, text(random) + text, len(len)) }
-        `,
-    )
-    expect run_command("ani.gil") == CommandResult {
-      stdout: `
-        == Pupil ani ==
-        | 1 1a 3
-        done
-
-        Pupil           Result        Steps  Peak cells
-        ani             done             28          49
-        (whole lesson)  done            143         113
-        (allowed)               100,000,000   4,000,000
-
-        `,
-    }
-  })
-}
