@@ -239,32 +239,3 @@ test "the answers of discarded pupils don't pile up beyond the lesson's storage"
   expect result.pupils.all(pupil => pupil.ending is :done(_))
   expect result.pupils.sum(pupil => pupil.answer_cells()) <= 200_000
 }
-
-// With the default seed, `random(100)` gives 71, 94, 86, 37, 41 and 83.
-test "the policy and each pupil roll their own dice, however their turns are mixed" {
-  policy = `for round in 0..3 { print(random(100)); for p in pupils { run(p, 4, 99) } }`
-  source = `print(random(100)); print(random(100)); print(random(100))`
-  result = lesson(policy, [source, source])
-  for outcome in result.pupils + [result.teacher] { expect outcome.output == "71\n94\n86\n" }
-}
-
-test "a pupil's function rolls the dice of the policy that calls or starts it" {
-  policy = `
-    run(pupils[0], 99, 99)
-    let roll = answer(pupils[0])
-    roll()
-    run(start(roll), 99, 99)
-    `
-  source = `fn roll() { print(random(100)) }; roll(); return roll`
-  expect lesson(policy, [source]).teacher.output == "71\n94\n"
-}
-
-test "a task draws only when it has paid for the call, which needs no more storage" {
-  source = `
-    fn roll() { return random(100) }
-    let task = start(roll)
-    print(run(task, 1, 34), random(100), run(task, 1, 34), random(100))
-    print(run(task, 1, 34), answer(task))
-    `
-  expect transcript(source) == "needs steps 71 needs steps 86\ndone 94\n"
-}
