@@ -1,4 +1,4 @@
-// These tests run the real main on a simulated machine.
+// The command's options and exit codes, and how the other tests run it.
 import server/scenarios { CommandResult, run_command, start_command, write_file }
 
 // Runs the scene on a simulated machine, whose command is the real main and whose disk starts with
@@ -107,38 +107,5 @@ test "so is one that's missing, or isn't a 64-bit whole number" with scenarios {
   with_command(small_class, () => {
     result = run_command("class --seed {seed}")
     expect result.exit_code == 2 and result.stdout == "" and result.stderr.contains("--seed")
-  })
-}
-
-test "asking for the output of a task that isn't a pupil's takes one step" with scenarios {
-  with_command(() => {
-    write_file(
-      "ani.gil",
-      `
-        fn idle() {}
-        fn peek() { output(start(idle)) }
-        fn cost() {
-          let t = start(peek)
-          run(t, 1000, 1000)
-          return [steps(t), problem(t)]
-        }
-        print(cost())
-        print(cost())
-        `,
-    )
-    expect run_command("ani.gil") == CommandResult {
-      stdout: `
-        == Pupil ani ==
-        | [11, "only a pupil's task has a name and an output of its own"]
-        | [11, "only a pupil's task has a name and an output of its own"]
-        done
-
-        Pupil           Result        Steps  Peak cells
-        ani             done             82         145
-        (whole lesson)  done            197         209
-        (allowed)               100,000,000   4,000,000
-
-        `,
-    }
   })
 }

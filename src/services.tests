@@ -1,6 +1,8 @@
 // The prices in LANGUAGE.md, for every operator and builtin.
+import server/scenarios { CommandResult, run_command, write_file }
 import ./classroom { lesson }
 import ./code { Primitive }
+import ./main { with_command }
 import ./operators { Operator }
 
 // `words`, `items` and the pupil's output take 100 cells each, and `nested` takes 200 in two items.
@@ -92,4 +94,37 @@ test "no operator or builtin is left out of the prices" {
   expect Operator.all.all(operator => listed.contains(" {operator.symbol} "))
   expect Service.all.all(service => listed.contains("{service.name}("))
   expect Primitive.all.all(primitive => listed.contains("{primitive.name}("))
+}
+
+test "asking for the output of a task that isn't a pupil's takes one step" with scenarios {
+  with_command(() => {
+    write_file(
+      "ani.gil",
+      `
+        fn idle() {}
+        fn peek() { output(start(idle)) }
+        fn cost() {
+          let t = start(peek)
+          run(t, 1000, 1000)
+          return [steps(t), problem(t)]
+        }
+        print(cost())
+        print(cost())
+        `,
+    )
+    expect run_command("ani.gil") == CommandResult {
+      stdout: `
+        == Pupil ani ==
+        | [11, "only a pupil's task has a name and an output of its own"]
+        | [11, "only a pupil's task has a name and an output of its own"]
+        done
+
+        Pupil           Result        Steps  Peak cells
+        ani             done             82         145
+        (whole lesson)  done            197         209
+        (allowed)               100,000,000   4,000,000
+
+        `,
+    }
+  })
 }
