@@ -1,4 +1,8 @@
+// How an owner runs, inspects and pays for its children (rules 2, 3 and 4), in fixed cases.
 import ./classroom { lesson, transcript, transcript_of }
+import ./machine { Outcome }
+import ./meter { Allowance, Resource }
+import ./value { Excerpt, Value }
 
 test "an owner gets an answer or a paused task, which it can resume" {
   source = `
