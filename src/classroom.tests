@@ -33,3 +33,6 @@ pub fn transcript_of(outcome: Outcome) -> Text {
 pub fn transcript(source: Str, allowance: Allowance = plenty) -> Text {
   transcript_of(lesson(source, [], allowance).teacher)
 }
+
+// The steps in one turn, for a test to generate.
+pub type Turn = Int where 1 <= it <= 200

@@ -1,4 +1,8 @@
-import ./classroom { lesson }
+// How a pupil's task pays for, runs and judges its checks (rules 2, 8 and 9).
+import random
+import ./checks { Expected }
+import ./classroom { Turn, class_of, lesson }
+import ./samples
 
 const one_by_one = `for pupil in pupils { run(pupil, 99_999, 20_000) }`
 
@@ -114,4 +118,97 @@ test "no builtin, used rightly or wrongly, fares differently after another check
   exercise = "probe() == 0\nbusy() == nothing\nprobe() == 0"
   verdicts = lesson(one_by_one, [source], exercise: exercise).pupils[0].verdicts
   expect verdicts[1] == :passed and verdicts[2] == verdicts[0]
+}
+
+// A check, and how its call fares when a program runs it as a task, with no checks and no pauses.
+data Trial { check: Check, verdict: Verdict, output: Text, steps: Int }
+
+fn trial(source: Str, name: Str, n: Int, allowance: Allowance) -> Trial {
+  driver = "let t = start({name}, {n}, [1]); run(t, {allowance.steps}, {allowance.cells}); "
+  roomy = Allowance { steps: allowance.steps + 30, cells: allowance.cells + 200 }
+  var machine = Machine.new(driver + `while true {}; ` + source, [], roomy)
+  machine.run(roomy)
+
+  task = machine.tasks.at(machine.tasks.at(machine.teacher()).children.keys()[0])
+  output = machine.seats[0].output
+  steps = task.account.steps
+  expected: Expected = if n % 2 == 0 and not output.is_empty() {
+    :prints(output.trim_suffix("\n"))
+  } else if task.life is :done(answer) {
+    :answer(answer)
+  } else {
+    :answer(:nothing)
+  }
+
+  verdict: Verdict = match task.life {
+    :unfinished(computation) =>
+      :not_done(:unfinished(task.lacks, computation.line(machine.functions)), steps)
+    :failed(problem) => :not_done(:failed(problem), steps)
+    else => :passed
+  }
+
+  arguments: List<Value> = [:number(n), Value.of_list([:number(1)])]
+  Trial {
+    check: Check { subject: :call(name, arguments), expected, allowance },
+    verdict,
+    output,
+    steps,
+  }
+}
+
+fn trials(seed: Int) -> List<Trial> {
+  source = samples.program(seed)
+  var rng = random.new(seed)
+  List.filled_by(6, n => {
+    allowance = Allowance { steps: rng.below(600), cells: rng.below(500) }
+    trial(source, "f{rng.below(5)}", n, allowance)
+  })
+}
+
+// The pupil's turns and the lesson itself are both cut short, of steps and of storage.
+test "a check fares as its call would alone, and its pupil pays for all of it" (
+  seeds: [Int; 2],
+  turn: Turn,
+) {
+  policy = `
+    let cells = 0
+    while status(pupils[1]) != "done" {
+      cells = cells + 1 + TURN % 30
+      run(pupils[0], 9, 2000)
+      run(pupils[1], TURN, cells)
+    }
+    `.replace("TURN", "{turn}")
+  alone = trials(seeds[1])
+  class = class_of(seeds.map(samples.program))
+  var machine = Machine.new(policy, class, whole, checks: alone.map(one => one.check))
+  var rng = random.new(seeds[0])
+  for _ in 0..40 {
+    held = machine.tasks.at(machine.teacher()).account.cells
+    machine.run(Allowance { steps: rng.below(200), cells: held + rng.below(60) })
+    machine.audit()
+  }
+
+  machine.run(Allowance { steps: 1_000_000, cells: 100_000 })
+  result = machine.into_lesson(whole)
+  pupil = result.pupils[1]
+  expect pupil.ending == :done(none) and pupil.verdicts == alone.map(one => one.verdict)
+  expect pupil.output == alone.map(one => one.output).join("")
+  expect pupil.account.steps == alone.sum(one => 9 + one.steps)
+  expect result.teacher.account.steps > result.pupils.sum(outcome => outcome.account.steps)
+}
+
+test "the random checks end in every way" {
+  var seen = Set<Text>()
+  for seed in 0..40 {
+    for one in trials(seed) {
+      seen.add(match (one.verdict, one.check.expected) {
+        (:not_done(:unfinished(lacks, _), _), _) => lacks.name
+        (:not_done(_, _), _) => "failed"
+        (_, :answer(_)) => "answered"
+        (_, :prints(_)) => "printed"
+      })
+    }
+  }
+
+  expect seen == Set.of(["steps", "memory", "failed", "answered", "printed"])
 }
