@@ -64,6 +64,15 @@ test "a name after -- is a pupil's, and one that isn't given doesn't matter" wit
   })
 }
 
+test "a file named -- is refused where it would turn an option into a pupil" with scenarios {
+  with_command(budis_files, () => {
+    write_file("--", "")
+    write_file("--checks", "")
+    write_file("k/checks.txt", "f(3) == 6\n")
+    expect run_command("-- --checks ani.gil --checks k/checks.txt") == refusal("--")
+  })
+}
+
 // Names that mean something on a command line.
 table Trap      | path: Str {
   checks        | "--checks=.k.gil"

@@ -7,6 +7,45 @@ import system
 import server/scenarios { CommandResult, run_command, write_file }
 import ./main { small_class, with_command }
 
+// Citra's carriage returns don't end her comment.
+test "a folder's pupils are just its own files that end in .gil, hidden or not" with scenarios {
+  with_command(() => {
+    write_file("7a/._ani.gil", "")
+    write_file("7a/BUDI.GIL", "print(2)\n")
+    write_file("7a/ani.gil", "print(1)\n")
+    write_file("7a/citra.gil", "# Tugas\rprint(3)\r")
+    write_file("7a/old/eko.gil", "print(5)\n")
+    write_file("7b/ani.gil", "print(4)\n")
+    write_file("7c/dewi.gil.txt", "print(6)\n")
+    expect run_command("7a 7b 7c") == CommandResult {
+      stdout: `
+        == Pupil ._ani ==
+        done
+
+        == Pupil 7a/ani.gil ==
+        | 1
+        done
+
+        == Pupil citra ==
+        done
+
+        == Pupil 7b/ani.gil ==
+        | 4
+        done
+
+        Pupil           Result        Steps  Peak cells
+        ._ani           done              2          34
+        7a/ani.gil      done              5          35
+        citra           done              2          34
+        7b/ani.gil      done              5          35
+        (whole lesson)  done            261         228
+        (allowed)               100,000,000   4,000,000
+
+        `,
+    }
+  })
+}
+
 test "neither the checks nor the policy is taken for a pupil, even by name" with scenarios {
   places = each("class", "class/ani.gil class/budi.gil ./class/checks.gil class/turns.gil")
   with_command(small_class, () => {

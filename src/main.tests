@@ -31,6 +31,34 @@ test "a policy that doesn't finish still gets its report, and exit code 1" with 
   })
 }
 
+test "--show cuts both the output and the answer" with scenarios {
+  with_command(() => {
+    write_file(
+      "ani.gil",
+      `
+        print("ab")
+        print("cé")
+        return [1, 22, 333]
+        `,
+    )
+    expect run_command("ani.gil --show 5") == CommandResult {
+      stdout: `
+        == Pupil ani ==
+        | ab
+        | c
+        ... (bytes left out: 3; see --show)
+        done, with the answer [1, 2... (the rest is left out; see --show)
+
+        Pupil           Result        Steps  Peak cells
+        ani             done             11          40
+        (whole lesson)  done            126         106
+        (allowed)               100,000,000   4,000,000
+
+        `,
+    }
+  })
+}
+
 test "a width that's negative or too narrow is refused" with scenarios {
   width = each(-80, -1, 1, 19)
   with_command(small_class, () => {

@@ -128,3 +128,36 @@ test "asking for the output of a task that isn't a pupil's takes one step" with 
     }
   })
 }
+
+test "starting a child and waking it are paid for from the owner's allowance" with scenarios {
+  with_command(() => {
+    write_file(
+      "ani.gil",
+      `
+        fn spin() { while true {} }
+        fn middle() {
+          let child = start(spin)
+          print("child", run(child, 100, 99), steps(child))
+        }
+        let task = start(middle)
+        print("outer", run(task, 116, 999), steps(task), line(task), memory(task))
+        print("outer", run(task, 999, 999), steps(task), memory(task))
+        `,
+    )
+    expect run_command("ani.gil") == CommandResult {
+      stdout: `
+        == Pupil ani ==
+        | outer needs steps 116 4 72
+        | child needs steps 100
+        | outer done 125 36
+        done
+
+        Pupil           Result        Steps  Peak cells
+        ani             done            167         114
+        (whole lesson)  done            282         178
+        (allowed)               100,000,000   4,000,000
+
+        `,
+    }
+  })
+}

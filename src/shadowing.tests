@@ -172,3 +172,48 @@ test "a random program fares the same if its variables are named like the builti
 
   expect outcomes[0] == outcomes[1]
 }
+
+test "an owner sees the line of each step, whichever of the two is called" with scenarios {
+  with_command(() => {
+    write_file(
+      "ani.gil",
+      `
+        fn f(x) { return 7 }
+        let len = f
+        len(
+          "ab")
+        len = 0
+        print(len(
+          "ab"))
+        len(1,
+          2)
+        `,
+    )
+    write_file(
+      "turns.gil",
+      `
+        let p = pupils[0]
+        let lines = []
+        while status(p) == "needs steps" { push(lines, line(p)); run(p, 1, 100) }
+        print(lines)
+        `,
+    )
+    expect run_command("ani.gil --policy turns.gil") == CommandResult {
+      stdout: `
+        == Pupil ani ==
+        | 2
+        failed at line 9: 'len' takes 1 argument, but got 2
+
+        == Teacher ==
+        | [2, 2, 3, 4, 4, 1, 1, 4, 5, 5, 7, 7, 7, 7, 8, 9, 9]
+        done
+
+        Pupil           Result        Steps  Peak cells
+        ani             failed           17          37
+        (whole lesson)  done            292          99
+        (allowed)               100,000,000   4,000,000
+
+        `,
+    }
+  })
+}
