@@ -3,11 +3,11 @@ import ./lexer { SyntaxError }
 import ./meter { Allowance }
 import ./value { Mistake }
 
-data Outcome { answer: Text, steps: Int = 0, peak_cells: Int = 0 }
+data Evaluation { answer: Text, steps: Int = 0, peak_cells: Int = 0 }
 
-fn run(source: Str) -> Outcome {
+fn run(source: Str) -> Evaluation {
   functions = (compiler.compile(source).functions) catch SyntaxError(error) {
-    return Outcome { answer: "line {error.line}: {error.message}" }
+    return Evaluation { answer: "line {error.line}: {error.message}" }
   }
 
   var computation = Computation.new(0, []), meter = Meter.new()
@@ -23,7 +23,7 @@ fn run(source: Str) -> Outcome {
     }
   }
 
-  Outcome { answer, steps: meter.clock, peak_cells: meter.usage().peak_cells }
+  Evaluation { answer, steps: meter.clock, peak_cells: meter.usage().peak_cells }
 }
 
 fn evaluate(expression: Str) -> Text { run("return {expression}").answer }

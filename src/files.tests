@@ -1,5 +1,5 @@
 // How the command finds, limits and names the pupils' files. One that can't be used fails only its
-// own pupil (rule 1). roll.tests tries more kinds of file, without the command.
+// own pupil (rule 1). roster.tests tries more kinds of file, without the command.
 import file_details
 import io
 import sim

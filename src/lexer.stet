@@ -2,6 +2,10 @@
 import scan
 import ./value { Value }
 
+// No file may be larger, whether it's a pupil's program, the policy or the checks. Reading one
+// isn't paid for in steps or cells, so it mustn't take long.
+pub const max_file_bytes = 1_000_000
+
 // Keywords and punctuation. Where one symbol begins another, the longer comes first.
 pub table Mark  | text: Str {
   let_word      | "let"

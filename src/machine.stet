@@ -99,7 +99,7 @@ fn Machine.run(edit self, allowance: Allowance) {
   while not @chain.is_empty() {
     invariant @carries_on_from(woken)
 
-    @work() catch failure {
+    @advance() catch failure {
       match failure {
         Stalled(stalled) => @pause(stalled.wanted)
         Mistake(mistake) => {
@@ -113,7 +113,7 @@ fn Machine.run(edit self, allowance: Allowance) {
 
 // Runs the last task in the chain until it finishes, has been given one service or has passed one
 // stage of a check.
-fn Machine.work(edit self) {
+fn Machine.advance(edit self) {
   claim @carries_on_from(old self) and (succeeds or not @chain.is_empty())
   claim if fails Stalled(stalled) { @meter.is_short(stalled.wanted) }
 

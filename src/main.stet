@@ -7,11 +7,11 @@ import system
 import ./arguments
 import ./checks { Check }
 import ./dice { Seed, default_seed }
-import ./lexer { SyntaxError }
+import ./lexer { SyntaxError, max_file_bytes }
 import ./machine { Pupil, TooLittleStorage, default_show }
 import ./meter { Allowance }
 import ./report
-import ./roll { Roll }
+import ./roster { Roster }
 import ./screen { Width }
 
 pub const default_policy: Str = embed "../policies/equal-shares.gil"
@@ -44,24 +44,20 @@ Options is cli.Cli {
 
 fn read_pupils(options: Options) -> List<Pupil> {
   teacher_files = [options.policy, options.checks].filter_map(file => io.stat((try file).path()))
-  var class = Roll.new()
+  var class = Roster.new()
   for place in options.pupils { class.add(place.path(), place.text(), teacher_files) }
   class.pupils(options.memory)
 }
 
 fn read_policy(file: cli.File?) -> Text {
-  if file is some(named) {
-    io.read_text(named.path(), roll.max_source_bytes)
-  } else {
-    default_policy
-  }
+  if file is some(named) { io.read_text(named.path(), max_file_bytes) } else { default_policy }
 }
 
 type NoChecks {}
 
 fn read_checks(file: cli.File?) -> List<Check> {
   named = file else return []
-  exercise = checks.parse(io.read_text(named.path(), roll.max_source_bytes))
+  exercise = checks.parse(io.read_text(named.path(), max_file_bytes))
   if exercise.is_empty() { fail NoChecks {} }
   exercise
 }

@@ -100,13 +100,13 @@ fn Machine.serve(edit self, service: Service, count: Int) {
 fn Machine.finding(self, service: Service, arguments: [Value]) -> Value {
   match service {
     :my_steps => :number(@running().account.steps + @meter.usage().steps)
-    :status => @subject(arguments).status()
-    :answer => @subject(arguments).answer()
-    :problem => @subject(arguments).problem()
-    :steps => :number(@subject(arguments).account.steps)
-    :memory => :number(@subject(arguments).account.cells)
-    :line => @inspected(@subject(arguments)).line(@functions)
-    :variables => @inspected(@subject(arguments)).variables(@functions)
+    :status => @asked_about(arguments).status()
+    :answer => @asked_about(arguments).answer()
+    :problem => @asked_about(arguments).problem()
+    :steps => :number(@asked_about(arguments).account.steps)
+    :memory => :number(@asked_about(arguments).account.cells)
+    :line => @inspected(@asked_about(arguments)).line(@functions)
+    :variables => @inspected(@asked_about(arguments)).variables(@functions)
     :name => Value.of_text(@pupil_seat(arguments).name)
     :output => Value.of_text(@pupil_seat(arguments).output)
     :print | :start | :run | :discard | :random => panic("`serve` carries these out")
@@ -163,7 +163,7 @@ fn Machine.child(self, value: Value) -> TaskId {
 }
 
 // The child that an inspecting service was asked about.
-fn Machine.subject(self, arguments: [Value]) -> read Task {
+fn Machine.asked_about(self, arguments: [Value]) -> read Task {
   from self
 
   @tasks.at(@child(arguments[0]))

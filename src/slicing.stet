@@ -1,14 +1,14 @@
 // A proof that pauses change nothing in a computation. The command never calls this code.
 part of computation
 
-// How one try at an operation ended, and what it left.
-data Tried { ending: Ending, computation: Computation, meter: Meter, steps: Int }
+// How far one try at an operation got, and what it left.
+data Tried { progress: Progress, computation: Computation, meter: Meter, steps: Int }
 
-type Ending = went_on | stopped(Stop) | mistaken(Mistake) | stalled
+type Progress = went_on | stopped(Stop) | mistaken(Mistake) | stalled
 
 fn tried(take computation: Computation, functions: [Function], take meter: Meter) -> Tried {
   before = meter.clock
-  ending: Ending = {
+  progress: Progress = {
     stop = computation.try_operation(functions, edit meter)
     if stop is some(reason) { :stopped(reason) } else { :went_on }
   } catch failure {
@@ -18,7 +18,7 @@ fn tried(take computation: Computation, functions: [Function], take meter: Meter
     }
   }
 
-  Tried { ending, computation, steps: meter.clock - before, meter }
+  Tried { progress, computation, steps: meter.clock - before, meter }
 }
 
 fn Computation.price(self, functions: [Function]) -> Int {
@@ -30,7 +30,7 @@ fn Computation.price(self, functions: [Function]) -> Int {
 // No operation is carried out until its whole price has been paid.
 pub proof fn is_paid_for(computation: Computation, functions: [Function], meter: Meter) {
   claim if tried(computation, functions, meter) returns got {
-    if got.ending is :went_on | :stopped(:finished) | :mistaken(_) {
+    if got.progress is :went_on | :stopped(:finished) | :mistaken(_) {
       got.steps == (computation.owed else computation.price(functions))
     }
   }
@@ -49,8 +49,8 @@ proof fn ends_alike(
 
   claim if tried(Computation { ..fresh, owed }, functions, one) returns a
       and tried(fresh, functions, other) returns b {
-    if a.ending is not :stalled and b.ending is not :stalled {
-      identical(a.ending, b.ending) and identical(a.computation, b.computation)
+    if a.progress is not :stalled and b.progress is not :stalled {
+      identical(a.progress, b.progress) and identical(a.computation, b.computation)
     }
   } by {
     // Without this first split, the proof takes ten times as long.
@@ -90,16 +90,16 @@ pub fn slices_agree(
     proof ends_alike(unpaused, sliced.owed, functions, slice, whole)
     got = tried(sliced, functions, slice)
     spec lead += got.steps
-    if got.ending is not :stalled {
+    if got.progress is not :stalled {
       expected = tried(unpaused, functions, whole)
-      if expected.ending is :stalled { break }
+      if expected.progress is :stalled { break }
 
       spec lead -= expected.steps
       spec agree = agree
-        and identical(got.ending, expected.ending)
+        and identical(got.progress, expected.progress)
         and identical(got.computation, expected.computation)
         and lead == 0
-      if got.ending is not :went_on { break }
+      if got.progress is not :went_on { break }
       unpaused = expected.computation
       whole = expected.meter
     }

@@ -2,10 +2,8 @@
 import file_details
 import io
 import printf { replace_control_chars }
+import ./lexer { max_file_bytes }
 import ./machine { Pupil, Source }
-
-// Compiling isn't paid for in steps or cells, so one pupil's file mustn't make it take long.
-pub const max_source_bytes = 1_000_000
 
 // An ordinary exercise fits in this, so it's allowed however little storage the lesson has.
 const least_source_limit = 10_000
@@ -19,13 +17,13 @@ data Found { path: Text, location: Location }
 type Location = named(Path) | in_folder(Path, name: Text) | unreachable(io.Error)
 
 // No file is read until all have been found, since their number decides how large each may be.
-pub type Roll { found: List<Found> = [] }
+pub type Roster { found: List<Found> = [] }
 
-pub fn Roll.new() -> Roll { Roll {} }
+pub fn Roster.new() -> Roster { Roster {} }
 
 // Adds a file, or each .gil file in a folder apart from the teacher's own. Fails only if there's
 // nothing at `path`: whatever else is wrong with it is for one pupil to fail with.
-pub fn Roll.add(edit self, path: Path, spelled: Str, teacher_files: [io.Stat]) {
+pub fn Roster.add(edit self, path: Path, spelled: Str, teacher_files: [io.Stat]) {
   // A pattern can list a folder that can't be searched, so a path that's locked away may exist.
   exists = io.exists(path) catch io.Error { reason: :denied, .. } { true }
   if not exists { fail io.error(path, :missing) }
@@ -59,7 +57,7 @@ fn files_at(path: Path, spelled: Str, teacher_files: [io.Stat]) -> List<Found> {
 fn is_among(stat: io.Stat, files: [io.Stat]) -> Bool { files.any(file => file.is_same_file(stat)) }
 
 // Reads the files, for a lesson that has `memory` cells.
-pub fn Roll.pupils(self, memory: Size) -> List<Pupil> {
+pub fn Roster.pupils(self, memory: Size) -> List<Pupil> {
   claim result.size == @found.size and every at, pupil in result {
     every other in 0..at { result[other].name != pupil.name }
   }
@@ -74,7 +72,7 @@ pub fn Roll.pupils(self, memory: Size) -> List<Pupil> {
 fn source_limit(memory: Size, pupils: Size) -> Size {
   require pupils > 0
 
-  (memory / pupils).clamp(least_source_limit, max_source_bytes)
+  (memory / pupils).clamp(least_source_limit, max_file_bytes)
 }
 
 fn Found.source(self, max_bytes: Size) -> Source {
@@ -82,7 +80,7 @@ fn Found.source(self, max_bytes: Size) -> Source {
 
   bytes = @read(max_bytes) catch error {
     if error.reason is not :too_large { return :unreadable("can't read {error.unquoted()}") }
-    hint = if max_bytes < max_source_bytes { "; see --memory" } else { "" }
+    hint = if max_bytes < max_file_bytes { "; see --memory" } else { "" }
     return :unreadable("the file has more than {max_bytes.with_commas()} bytes{hint}")
   }
 

@@ -7,7 +7,7 @@ test "whatever a pupil leaves fails only them, whether the folder is named or ea
   Fs.files["class/ani.gil"] = concat(["print(1)"])
   each(Litter.all.filter(litter => litter != :empty_file)).leave_in("class", "budi.gil")
 
-  var class = Roll.new()
+  var class = Roster.new()
   if each(true, false) {
     class.add("class", "class", [])
   } else {
@@ -25,7 +25,7 @@ fn between_classmates(place: Str) -> List<Pupil> {
   Fs.files["class/ani/ani.gil"] = concat(["print(1)"])
   Fs.files["class/citra/citra.gil"] = concat(["print(3)"])
 
-  var class = Roll.new()
+  var class = Roster.new()
   for spelled in ["class/ani", place, "class/citra"] {
     class.add(system.any_path(spelled), spelled, [])
   }
@@ -78,7 +78,7 @@ test "the limit counts every pupil, wherever they're named and even if they fail
   Fs.files["a/budi.gil"] = concat([" ".repeat(12_001)])
   io.make_folders("b/citra.gil")
 
-  var class = Roll.new()
+  var class = Roster.new()
   class.add("a", "a", [])
   class.add("a/ani.gil", "a/ani.gil", [])
   class.add("a/budi.gil", "a/budi.gil", [])
