@@ -11,7 +11,7 @@ import ./lists { Change }
 import ./meter { Meter }
 import ./operators
 import ./stack { Slot, Stack, Stalled }
-import ./value { Mistake, Value, cells_per_step, mistake }
+import ./value { Mistake, Value, mistake, steps_for_cells }
 
 // A call in progress. Its arguments and variables begin at `base`, just above the function itself.
 data Frame { function: Int, next: Int = 0, base: Int }
@@ -96,9 +96,7 @@ pub fn Computation.advance(edit self, functions: [Function], edit meter: Meter) 
 inline fn Computation.try_operation(edit self, functions: [Function], edit meter: Meter) -> Stop? {
   op = @instruction(functions).op
   if op is :service(service, count) { return :needs(service, count) }
-  if not @is_priced() {
-    if @work(op) is some(work) { @set_price(work) } else { @owed = 0 }
-  }
+  if not @is_priced() { @set_price(@steps_for(op)) }
 
   @pay(edit meter)
   next = @execute(op, functions, edit meter) else return :finished
@@ -106,21 +104,23 @@ inline fn Computation.try_operation(edit self, functions: [Function], edit meter
   none
 }
 
-// Returns the number of cells that the operation may have to go through, or none if it's free.
-fn Computation.work(self, op: Op) -> Int? {
+fn Computation.steps_for(self, op: Op) -> Int {
+  if @passes_over(op) { 0 } else { 1 + @extra_steps(op) }
+}
+
+fn Computation.extra_steps(self, op: Op) -> Int {
   match op {
-    :load_callee(_) | :call_instead(_, _) if @passes_over(op) => none
-    :binary(operator) => operator.work(@stack.peek(1), @stack.peek(0))
-    :index => lists.scanning_work(@stack.peek(1))
-    :length => lists.scanning_work(@stack.peek(0))
-    :to_text => @stack.peek(0).cells()
+    :binary(operator) => operator.extra_steps(@stack.peek(1), @stack.peek(0))
+    :index => lists.scanning_steps(@stack.peek(1))
+    :length => lists.scanning_steps(@stack.peek(0))
+    :to_text => steps_for_cells(@stack.peek(0).cells())
     else => 0
   }
 }
 
 pub fn Computation.is_priced(self) -> Bool { @owed is not none }
 
-pub fn Computation.set_price(edit self, work: Int) { @owed = 1 + work / cells_per_step }
+pub fn Computation.set_price(edit self, steps: Int) { @owed = steps }
 
 // Pays what the allowances permit toward the next operation, and stalls if that isn't all of it.
 pub fn Computation.pay(edit self, edit meter: Meter) {

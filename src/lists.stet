@@ -1,11 +1,11 @@
 // Reading lists and texts by position, and changing the lists in a variable.
-import ./value { Items, Value, mistake }
+import ./value { Items, Value, mistake, steps_for_cells }
 
 pub type Change = set | push | pop
 
 // A text has to be scanned to count its characters, but a list knows its length.
-pub fn scanning_work(value: Value) -> Int {
-  if value is :text(_) { value.cells() } else { 0 }
+pub fn scanning_steps(value: Value) -> Int {
+  if value is :text(_) { steps_for_cells(value.cells()) } else { 0 }
 }
 
 pub fn length(value: Value) -> Int {

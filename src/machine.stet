@@ -11,7 +11,7 @@ import ./computation { Computation, callable }
 import ./dice { Dice, Seed, default_seed }
 import ./meter { Allowance, Meter, Resource, Shortage }
 import ./stack { Slot, Stalled }
-import ./value { Excerpt, Mistake, Value, cells_for_bytes, cells_per_step, mistake }
+import ./value { Excerpt, Mistake, Value, cells_for_bytes, mistake, steps_for_cells }
 import ./verdict { Verdict, judge }
 
 // What a task takes apart from its values, so that idle children aren't free.

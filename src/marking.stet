@@ -163,8 +163,8 @@ pub proof fn ignores_earlier_checks(
   require every seat in one.seats { arguments.first() != Value.task(seat.task) }
   require every seat in other.seats { arguments.first() != Value.task(seat.task) }
 
-  claim if one.work_for(service, arguments) returns a
-      and other.work_for(service, arguments) returns b {
+  claim if one.extra_steps(service, arguments) returns a
+      and other.extra_steps(service, arguments) returns b {
     a == b
   }
 

@@ -1,5 +1,5 @@
 // What the operators do to values.
-import ./value { Value, cells_per_step, mistake }
+import ./value { Value, mistake, steps_for_cells }
 
 pub table Operator | symbol: Str {
   add              | "+"
@@ -15,12 +15,12 @@ pub table Operator | symbol: Str {
   at_least         | ">="
 }
 
-// Returns the work that `apply` may take, in cells. Joining lists takes a step for each new item.
-pub fn Operator.work(self, left: Value, right: Value) -> Int {
+// Returns the steps that `apply` takes beyond its first. Joining lists takes one for each new item.
+pub fn Operator.extra_steps(self, left: Value, right: Value) -> Int {
   match (self, right) {
-    (:add, :text(_)) => left.cells() + right.cells()
-    (:add, :list(items)) => items.size() * cells_per_step
-    else => min(left.cells(), right.cells())
+    (:add, :text(_)) => steps_for_cells(left.cells() + right.cells())
+    (:add, :list(items)) => items.size()
+    else => steps_for_cells(min(left.cells(), right.cells()))
   }
 }
 

@@ -76,8 +76,8 @@ spec fn Machine.runs_the_same_as(self, other: Machine) -> Bool {
 pub proof fn serves_alike(one: Machine, other: Machine, service: Service, arguments: [Value]) {
   require one.runs_the_same_as(other)
 
-  claim if one.work_for(service, arguments) returns a
-      and other.work_for(service, arguments) returns b {
+  claim if one.extra_steps(service, arguments) returns a
+      and other.extra_steps(service, arguments) returns b {
     a == b
   }
 

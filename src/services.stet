@@ -6,7 +6,8 @@
 // the same however that program is sliced.
 part of machine
 
-const work_per_variable = 4 * cells_per_step
+const starting_steps = 8
+const steps_per_variable = 4
 
 // Pays for the running task's next operation, which takes `count` arguments, and carries it out.
 fn Machine.serve(edit self, service: Service, count: Int) {
@@ -20,7 +21,7 @@ fn Machine.serve(edit self, service: Service, count: Int) {
 
   // It's priced once, and its installments add up to that price.
   claim @meter.clock - old @meter.clock + (@tasks.at(caller).computation().owed else 0)
-    == (before.owed else (1 + (old self).work_for(service, given) / cells_per_step))
+    == (before.owed else (1 + (old self).extra_steps(service, given)))
   claim if succeeds { @tasks.at(caller).computation().owed is none | some(0) }
 
   // One that stalls has changed nothing but what it owes, and stalls only if an allowance ran out.
@@ -80,8 +81,8 @@ fn Machine.serve(edit self, service: Service, count: Int) {
   }
 
   if not @running().computation().is_priced() {
-    work = @work_for(service, @running().computation().stack.top_values(count))
-    @running().computation().set_price(work)
+    extra = @extra_steps(service, @running().computation().stack.top_values(count))
+    @running().computation().set_price(1 + extra)
   }
 
   @tasks.at(@running_id()).computation().pay(edit @meter)
@@ -113,31 +114,32 @@ fn Machine.finding(self, service: Service, arguments: [Value]) -> Value {
   }
 }
 
-fn Machine.work_for(self, service: Service, arguments: [Value]) -> Int {
+// Returns the steps that a service takes beyond its first.
+fn Machine.extra_steps(self, service: Service, arguments: [Value]) -> Int {
   match service {
-    :print => arguments.sum(argument => argument.cells())
-    :start => task_cells
-    :run => @work_on_child(arguments[0], task => task.waking_work())
-    :variables => @work_on_child(arguments[0], task => @inspected(task).listing_work())
+    :print => steps_for_cells(arguments.sum(argument => argument.cells()))
+    :start => starting_steps
+    :run => @steps_for_child(arguments[0], task => task.waking_steps())
+    :variables => @steps_for_child(arguments[0], task => @inspected(task).listing_steps())
     // Asking any other task is a mistake, whose price mustn't tell what its program has printed.
-    :output => cells_for_bytes(@pupil_seat(arguments).output.size) catch _ { 0 }
+    :output => steps_for_cells(cells_for_bytes(@pupil_seat(arguments).output.size)) catch _ { 0 }
     :discard | :my_steps | :name | :status | :answer | :problem | :steps | :memory | :line => 0
     :random => 0
   }
 }
 
 // If the value isn't a child, the service will fail before it does any work.
-fn Machine.work_on_child(self, value: Value, work: fn(Task) -> Int) -> Int {
-  if @find_child(value) is some(id) { work(@tasks.at(id)) } else { 0 }
+fn Machine.steps_for_child(self, value: Value, steps: fn(Task) -> Int) -> Int {
+  if @find_child(value) is some(id) { steps(@tasks.at(id)) } else { 0 }
 }
 
 // Whoever wakes a deep chain pays a step for each task in it, or nesting would buy time that isn't
 // counted.
-fn Task.waking_work(self) -> Int { (@interrupted?.depth else 0) * cells_per_step }
+fn Task.waking_steps(self) -> Int { @interrupted?.depth else 0 }
 
-fn Task.listing_work(self) -> Int {
+fn Task.listing_steps(self) -> Int {
   if @life is :unfinished(computation) {
-    computation.slots_in_call() * work_per_variable
+    computation.slots_in_call() * steps_per_variable
   } else {
     0
   }

@@ -21,10 +21,11 @@ fn tried(take computation: Computation, functions: [Function], take meter: Meter
   Tried { progress, computation, steps: meter.clock - before, meter }
 }
 
+// What the claims take the next operation to cost. This checks `steps_for`, so it mustn't call it.
 fn Computation.price(self, functions: [Function]) -> Int {
   op = @instruction(functions).op
   if @passes_over(op) { return 0 }
-  1 + (@work(op) else 0) / cells_per_step
+  1 + @extra_steps(op)
 }
 
 // No operation is carried out until its whole price has been paid.

@@ -15,9 +15,7 @@ pub type Value =
   | function(Int)  // its position among the functions of all the lesson's programs
   | task(TaskId)
 
-// An operation costs one step, and one more for each this many cells of work.
-pub const cells_per_step = 4
-
+const cells_per_step = 4
 const bytes_per_cell = 8
 const header_cells = 2  // what an empty text or list takes
 
@@ -27,6 +25,13 @@ pub data Mistake { message: Text }
 pub fn mistake(message: Str) -> Mistake { Mistake { message } }
 
 pub fn cells_for_bytes(count: Size) -> Int { count.ceil_div(bytes_per_cell) }
+
+// Returns the extra steps that an operation takes to go through this many cells.
+pub fn steps_for_cells(count: Int) -> Int {
+  claim result == count / 4
+
+  count / cells_per_step
+}
 
 pub fn Value.of_text(take text: Text) -> Value { :text(Frozen.of(text)) }
 
