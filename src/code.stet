@@ -33,31 +33,39 @@ pub type Op =
   | call_instead(slot: Int, arguments: Int)  // returns to after the builtin, which comes next
   | refuse(message: Frozen<Text>)            // stands for a builtin that can't take those arguments
 
+pub type ArgumentCount = exactly(Int) | at_least(Int)
+
+pub fn ArgumentCount.least(self) -> Int {
+  match self {
+    :exactly(count) | :at_least(count) => count
+  }
+}
+
 // The builtins that only work on values.
-pub table Primitive | arguments: Int {
-  len               | 1
-  text              | 1
-  push              | 2
-  pop               | 1
+pub table Primitive | arguments: ArgumentCount {
+  len               | :exactly(1)
+  text              | :exactly(1)
+  push              | :exactly(2)
+  pop               | :exactly(1)
 }
 
 // The builtins that the machine carries out.
-pub table Service | least_arguments: Int | takes_more: Bool {
-  print           | 0                    | true
-  start           | 1                    | true
-  run             | 3                    | false
-  discard         | 1                    | false
-  status          | 1                    | false
-  answer          | 1                    | false
-  problem         | 1                    | false
-  steps           | 1                    | false
-  memory          | 1                    | false
-  line            | 1                    | false
-  variables       | 1                    | false
-  name            | 1                    | false
-  output          | 1                    | false
-  my_steps        | 0                    | false
-  random          | 1                    | false
+pub table Service | arguments: ArgumentCount {
+  print           | :at_least(0)
+  start           | :at_least(1)
+  run             | :exactly(3)
+  discard         | :exactly(1)
+  status          | :exactly(1)
+  answer          | :exactly(1)
+  problem         | :exactly(1)
+  steps           | :exactly(1)
+  memory          | :exactly(1)
+  line            | :exactly(1)
+  variables       | :exactly(1)
+  name            | :exactly(1)
+  output          | :exactly(1)
+  my_steps        | :exactly(0)
+  random          | :exactly(1)
 }
 
 // `scope` is the newest variable that's in scope, as a position in the function's `variables`.

@@ -2,7 +2,7 @@
 // take time in proportion to the source.
 part expressions, statements
 
-import ./code { Function, Instruction, Op, Primitive, Service, Variable }
+import ./code { ArgumentCount, Function, Instruction, Op, Primitive, Service, Variable }
 import ./lexer { Kind, Mark, SyntaxError, Token }
 import ./lists { Change }
 import ./operators { Operator }

@@ -142,6 +142,13 @@ fn Compiler.named_value(edit self) {
 
 type Builtin = primitive(Primitive) | service(Service)
 
+fn Builtin.arguments(self) -> ArgumentCount {
+  match self {
+    :primitive(primitive) => primitive.arguments
+    :service(service) => service.arguments
+  }
+}
+
 // Returns the builtin that's called next. A program's own function hides a builtin. A variable
 // only does while it holds a function, since names such as `text` are too good to reserve.
 fn Compiler.next_builtin(self) -> Builtin? {
@@ -160,32 +167,27 @@ fn Compiler.builtin_call(edit self, builtin: Builtin) {
   @require_mark(:open_paren)
   count = @expression_list(:close_paren)
   if variable is some(slot) { @emit(:call_instead(slot, count)) }
-  @emit(@builtin_op(builtin, count) catch error {
+  @emit(@builtin_op(builtin, name, count) catch error {
     if variable is none { fail error }
     :refuse(Frozen.of(error.message))
   })
 }
 
-fn Compiler.builtin_op(self, builtin: Builtin, count: Int) -> Op {
+fn Compiler.builtin_op(self, builtin: Builtin, name: Str, count: Int) -> Op {
+  @check_count(name, count, builtin.arguments())
   match builtin {
-    :service(service) => {
-      @check_count(service.name, count, service.least_arguments, service.takes_more)
-      :service(service, count)
-    }
-    :primitive(primitive) => {
-      @check_count(primitive.name, count, primitive.arguments, false)
-      match primitive {
-        :len => :length
-        :text => :to_text
-        // A borrowed slot relies on this: no variable can change in the middle of an expression.
-        :push | :pop =>
-          fail @error("'{primitive.name}' gives no value, so it needs a line of its own")
-      }
-    }
+    :service(service) => :service(service, count)
+    :primitive(:len) => :length
+    :primitive(:text) => :to_text
+    // A borrowed slot relies on this: no variable can change in the middle of an expression.
+    :primitive(:push | :pop) =>
+      fail @error("'{name}' gives no value, so it needs a line of its own")
   }
 }
 
-fn Compiler.check_count(self, name: Str, count: Int, least: Int, takes_more: Bool) {
+fn Compiler.check_count(self, name: Str, count: Int, expected: ArgumentCount) {
+  least = expected.least()
+  takes_more = expected is :at_least(_)
   if count == least or (count > least and takes_more) { return }
   bound = if takes_more { "at least " } else { "" }
   fail @error("'{name}' takes {bound}{least.with_noun("argument", "arguments")}, but got {count}")

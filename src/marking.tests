@@ -104,7 +104,8 @@ test "a check shares its dice with its tasks, and keeps its place in them when i
 test "no builtin, used rightly or wrongly, fares differently after another check" {
   service = each(Service.all)
   first = each("task", "idle", "6")
-  arguments = [first, "99", "99"].first_items(max(service.least_arguments, Int(service.takes_more)))
+  count = max(service.arguments.least(), Int(service.arguments is :at_least(_)))
+  arguments = [first, "99", "99"].first_items(count)
   source = `
     fn idle() {}
     fn helper() { let task = start(idle); return CALL }

@@ -242,7 +242,7 @@ fn Machine.begin_run(edit self, arguments: [Value]) {
 fn Machine.complete_run(edit self, child: TaskId) {
   // It has no stack, and will judge the child instead.
   if @running().life is :marking(_) { return }
-  @reply_in_place(Service.run.least_arguments, Slot.borrowed(@tasks.at(child).status()))
+  @reply_in_place(Service.run.arguments.least(), Slot.borrowed(@tasks.at(child).status()))
 }
 
 fn Machine.discard(edit self, child: TaskId) {

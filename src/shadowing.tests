@@ -150,7 +150,7 @@ test "a variable that holds a function is called in the same way, whatever its n
 
 test "a variable that holds anything else makes no difference to the builtin" {
   name = each(callable_names())
-  count = if Service.from_name(name) is some(service) { service.least_arguments } else { 1 }
+  count = if Service.from_name(name) is some(service) { service.arguments.least() } else { 1 }
   arguments = [each("t", "f", "6", "\n\"abc\""), "9", "99"].first_items(count).join(", ")
   source = "fn f() \{}; fn g(NAME, t) \{ return {name}({arguments}\n) }\n"
     + "return g({each("0", "[f]")}, start(f))"
