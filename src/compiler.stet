@@ -27,6 +27,7 @@ type Body {
   slot_of: Map<Text, Int> = Map(),
   scope: Int? = none,
   loops: List<Loop> = [],
+  end_of_call: Int? = none,  // the position after the latest call that could be a statement
   is_top_level: Bool = true,
 }
 
@@ -125,6 +126,12 @@ fn Compiler.here(self) -> Int { @body.function.code.size }
 
 fn Compiler.emit(edit self, take op: Op) {
   @body.function.code.push(Instruction { op, line: @line(), scope: @body.scope })
+}
+
+// Emits the last operation of a call that may do more than give a value, and so may be a statement.
+fn Compiler.emit_call(edit self, take op: Op) {
+  @emit(op)
+  @body.end_of_call = @here()
 }
 
 // Emits a jump whose target isn't known yet, and returns its position for `land`.

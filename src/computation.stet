@@ -52,13 +52,12 @@ fn Computation.instruction(self, functions: [Function]) -> read Instruction {
 // The line of the next operation that takes a step.
 pub fn Computation.line(self, functions: [Function]) -> Int {
   code = functions[@frame.function].code[@frame.next..]
-  next = code.first_where(instruction => not @passes_over(instruction.op))
+  next = code.first_where(instruction => @steps_for(instruction.op) != 0)
   next?.line else panic("a function ends by returning")
 }
 
-fn Computation.passes_over(self, op: Op) -> Bool {
-  op is :load_callee(slot) | :call_instead(slot, _)
-    and @stack.slots[@frame.base + slot].value is not :function(_)
+fn Computation.holds_function(self, slot: Int) -> Bool {
+  @stack.slots[@frame.base + slot].value is :function(_)
 }
 
 // Returns a name and a value for each variable in scope in the innermost call, oldest first.
@@ -105,16 +104,13 @@ inline fn Computation.try_operation(edit self, functions: [Function], edit meter
 }
 
 fn Computation.steps_for(self, op: Op) -> Int {
-  if @passes_over(op) { 0 } else { 1 + @extra_steps(op) }
-}
-
-fn Computation.extra_steps(self, op: Op) -> Int {
   match op {
-    :binary(operator) => operator.extra_steps(@stack.peek(1), @stack.peek(0))
-    :index => lists.scanning_steps(@stack.peek(1))
-    :length => lists.scanning_steps(@stack.peek(0))
-    :to_text => steps_for_cells(@stack.peek(0).cells())
-    else => 0
+    :load_callee(slot) | :call_instead(slot, _) => if @holds_function(slot) { 1 } else { 0 }
+    :binary(operator) => 1 + operator.extra_steps(@stack.peek(1), @stack.peek(0))
+    :index => 1 + lists.scanning_steps(@stack.peek(1))
+    :length => 1 + lists.scanning_steps(@stack.peek(0))
+    :to_text => 1 + steps_for_cells(@stack.peek(0).cells())
+    else => 1
   }
 }
 
@@ -180,10 +176,8 @@ fn Computation.execute(edit self, op: Op, functions: [Function], edit meter: Met
 
   match op {
     :constant(value) => @stack.replace(edit meter, 0, Slot.borrowed(value))
-    :load_callee(_) | :call_instead(_, _) if @passes_over(op) => {}
-    :load(slot) | :load_callee(slot) => {
-      @stack.replace(edit meter, 0, Slot.borrowed(@stack.slots[@frame.base + slot].value))
-    }
+    :load(slot) => @load(edit meter, slot)
+    :load_callee(slot) => if @holds_function(slot) { @load(edit meter, slot) }
     :keep => @put(edit meter, 1, @stack.peek(0))
     :store(slot) => @assign(edit meter, 1, @frame.base + slot, copy @stack.peek(0))
     :drop(count) => @stack.drop(edit meter, count)
@@ -224,12 +218,10 @@ fn Computation.execute(edit self, op: Op, functions: [Function], edit meter: Met
     :to_text => @put(edit meter, 1, Value.of_text(@stack.peek(0).display()))
     :service(_, _) => panic("the machine carries out services")
     :refuse(message) => fail mistake(message.value)
-    :call(count) | :call_instead(_, count) => {
-      function = callable(@stack.peek(count), count, functions)
-      if op is :call_instead(_, _) { @frame.next += 1 }
-      @callers.push(@frame)
-      @frame = Frame { function, base: @stack.slots.size - count }
-      return 0
+    :call(count) => return @call(count, functions, ends_at: @frame.next)
+    :call_instead(slot, count) => if @holds_function(slot) {
+      // The builtin's operation comes next, and mustn't run when this call returns.
+      return @call(count, functions, ends_at: @frame.next + 1)
     }
     :give_back => {
       @put(edit meter, @stack.slots.size - @frame.base + 1, @stack.peek(0))
@@ -238,6 +230,19 @@ fn Computation.execute(edit self, op: Op, functions: [Function], edit meter: Met
   }
 
   @frame.next + 1
+}
+
+// Enters the function that's below `count` arguments, and returns the position of its first
+// operation. The caller will go on after the operation at `ends_at`.
+fn Computation.call(edit self, count: Int, functions: [Function], ends_at: Int) -> Int {
+  function = callable(@stack.peek(count), count, functions)
+  @callers.push(Frame { ..@frame, next: ends_at })
+  @frame = Frame { function, base: @stack.slots.size - count }
+  0
+}
+
+fn Computation.load(edit self, edit meter: Meter, slot: Int) {
+  @stack.replace(edit meter, 0, Slot.borrowed(@stack.slots[@frame.base + slot].value))
 }
 
 // Replaces the top `count` slots with a value that's charged in full.

@@ -95,7 +95,7 @@ fn Compiler.postfix(edit self) {
   @primary()
   loop {
     if @eat(:open_paren) {
-      @emit(:call(@expression_list(:close_paren)))
+      @emit_call(:call(@expression_list(:close_paren)))
     } else if @eat_subscript() {
       @emit(:index)
     } else {
@@ -142,6 +142,13 @@ fn Compiler.named_value(edit self) {
 
 type Builtin = primitive(Primitive) | service(Service)
 
+fn Builtin.name(self) -> Str {
+  match self {
+    :primitive(primitive) => primitive.name
+    :service(service) => service.name
+  }
+}
+
 fn Builtin.arguments(self) -> ArgumentCount {
   match self {
     :primitive(primitive) => primitive.arguments
@@ -158,37 +165,47 @@ fn Compiler.next_builtin(self) -> Builtin? {
   :service(try Service.from_name(name))
 }
 
-// If a variable has the builtin's name, which of them is called is only known as the program runs.
-// That variable can't change while the arguments are worked out.
 fn Compiler.builtin_call(edit self, builtin: Builtin) {
-  name = @require_name()
-  variable: Int? = if builtin is :primitive(:push | :pop) { none } else { @body.slot_of.get(name) }
-  if variable is some(slot) { @emit(:load_callee(slot)) }
-  @require_mark(:open_paren)
+  @at += 2  // The name and the bracket have been seen.
+  if builtin is not :primitive(:push | :pop) and @body.slot_of.get(builtin.name()) is some(slot) {
+    return @call_either(slot, builtin)
+  }
+
   count = @expression_list(:close_paren)
-  if variable is some(slot) { @emit(:call_instead(slot, count)) }
-  @emit(@builtin_op(builtin, name, count) catch error {
-    if variable is none { fail error }
-    :refuse(Frozen.of(error.message))
-  })
+  op = @builtin_op(builtin, count)
+  if builtin is :service(_) { @emit_call(op) } else { @emit(op) }
 }
 
-fn Compiler.builtin_op(self, builtin: Builtin, name: Str, count: Int) -> Op {
-  @check_count(name, count, builtin.arguments())
+// The variable at `slot` has the builtin's name, and which of them is called is only known as the
+// program runs. That variable can't change while the arguments are worked out.
+fn Compiler.call_either(edit self, slot: Int, builtin: Builtin) {
+  @emit(:load_callee(slot))
+  count = @expression_list(:close_paren)
+  @emit(:call_instead(slot, count))
+
+  // The variable's function may take a number of arguments that the builtin doesn't.
+  @emit_call(@builtin_op(builtin, count) catch error { :refuse(Frozen.of(error.message)) })
+}
+
+fn Compiler.builtin_op(self, builtin: Builtin, count: Int) -> Op {
+  @check_count(builtin, count)
   match builtin {
     :service(service) => :service(service, count)
     :primitive(:len) => :length
     :primitive(:text) => :to_text
     // A borrowed slot relies on this: no variable can change in the middle of an expression.
     :primitive(:push | :pop) =>
-      fail @error("'{name}' gives no value, so it needs a line of its own")
+      fail @error("'{builtin.name()}' gives no value, so it needs a line of its own")
   }
 }
 
-fn Compiler.check_count(self, name: Str, count: Int, expected: ArgumentCount) {
-  least = expected.least()
-  takes_more = expected is :at_least(_)
-  if count == least or (count > least and takes_more) { return }
-  bound = if takes_more { "at least " } else { "" }
-  fail @error("'{name}' takes {bound}{least.with_noun("argument", "arguments")}, but got {count}")
+fn Compiler.check_count(self, builtin: Builtin, count: Int) {
+  (bound, expected) = match builtin.arguments() {
+    :exactly(exact) if count != exact => ("", exact)
+    :at_least(least) if count < least => ("at least ", least)
+    else => return
+  }
+
+  arguments = expected.with_noun("argument", "arguments")
+  fail @error("'{builtin.name()}' takes {bound}{arguments}, but got {count}")
 }

@@ -25,7 +25,19 @@ fn tried(take computation: Computation, functions: [Function], take meter: Meter
 fn Computation.price(self, functions: [Function]) -> Int {
   op = @instruction(functions).op
   if @passes_over(op) { return 0 }
-  1 + @extra_steps(op)
+  1 + match op {
+    :binary(operator) => operator.extra_steps(@stack.peek(1), @stack.peek(0))
+    :index => lists.scanning_steps(@stack.peek(1))
+    :length => lists.scanning_steps(@stack.peek(0))
+    :to_text => @stack.peek(0).cells() / 4
+    else => 0
+  }
+}
+
+// Whether the operation is part of a call of a variable, but it's the builtin that will be called.
+fn Computation.passes_over(self, op: Op) -> Bool {
+  op is :load_callee(slot) | :call_instead(slot, _)
+    and @stack.slots[@frame.base + slot].value is not :function(_)
 }
 
 // No operation is carried out until its whole price has been paid.

@@ -48,13 +48,8 @@ fn Compiler.is_assignment(self) -> Bool {
 
 fn Compiler.call_statement(edit self) {
   @expression()
-  if not ends_in_call(@body.function.code) { fail @error("nothing is done with this value") }
+  if @body.end_of_call != @here() { fail @error("nothing is done with this value") }
   @emit(:drop(1))
-}
-
-fn ends_in_call(code: [Instruction]) -> Bool {
-  code.last()?.op is some(:call(_) | :service(_, _))
-    or code.get(code.size - 2)?.op is some(:call_instead(_, _))
 }
 
 fn Compiler.function_definition(edit self) {
