@@ -3,7 +3,7 @@
 import printf { replace_control_chars }
 import unicode
 import ./checks { Subject }
-import ./machine { Ending, Lesson, Outcome }
+import ./machine { Account, Ending, Lesson, Outcome }
 import ./screen { Width }
 import ./value { Excerpt }
 import ./verdict { Verdict, max_shown_bytes }
@@ -147,63 +147,93 @@ fn result_of(ending: Ending, steps: Int) -> Str {
   }
 }
 
-// The whole lesson's row is the teacher's account, so it includes every pupil's.
+// The table's columns after the names.
+table Column | heading: Str | alignment: unicode.Align {
+  result     | "Result"     | :left
+  passed     | "Passed"     | :right
+  steps      | "Steps"      | :right
+  peak_cells | "Peak cells" | :right
+}
+
+data Row { name: Text, entries: List<Text> }
+
 fn spending(lesson: Lesson) -> Text {
+  columns = columns_of(lesson)
   rows = spending_rows(lesson)
-  names = rows.map(cells => cells[0])
   var name_width = 0
-  for name in names {
-    if screen.columns(name) > max_name_columns { continue }
-    name_width = max(name_width, unicode.display_width(name))
+  for row in rows {
+    if screen.columns(row.name) > max_name_columns { continue }
+    name_width = max(name_width, unicode.display_width(row.name))
   }
 
+  // `format_table` would widen their column for the longest name, so the names are padded here.
+  rest = unicode.format_table(rows.map(row => row.entries), columns.map(column => column.alignment))
   var text = ""
-  others = unicode.format_table(rows.map(cells => copy cells[1..]), [:left, :right, :right, :right])
-  for at, line in others.lines() {
-    text.add("{unicode.pad_end(names[at], name_width)}  {line}\n")
+  for at, line in rest.lines() {
+    text.add("{unicode.pad_end(rows[at].name, name_width)}  {line}\n")
   }
 
   text
 }
 
-fn spending_rows(lesson: Lesson) -> List<List<Text>> {
+fn columns_of(lesson: Lesson) -> List<Column> {
+  if lesson.checks.is_empty() {
+    [:result, :steps, :peak_cells]
+  } else {
+    [:result, :passed, :steps, :peak_cells]
+  }
+}
+
+fn spending_rows(lesson: Lesson) -> List<Row> {
   // Each pupil has one row, with their own numbers.
-  spec size = if lesson.checks.is_empty() { 4 } else { 5 }
+  spec size = if lesson.checks.is_empty() { 3 } else { 4 }
   claim result.size == lesson.pupils.size + 3
   claim every at, pupil in lesson.pupils {
-    result[at + 1].size == size
-      and result[at + 1][size - 2] == pupil.account.steps.with_commas()
-      and result[at + 1][size - 1] == pupil.account.peak_cells.with_commas()
+    result[at + 1].entries.size == size
+      and result[at + 1].entries[size - 2] == pupil.account.steps.with_commas()
+      and result[at + 1].entries[size - 1] == pupil.account.peak_cells.with_commas()
   }
 
   // No pupil's row is named like one of the table's own.
   claim every at in 1..=lesson.pupils.size {
-    every own in [0, result.size - 2, result.size - 1] { result[at][0] != result[own][0] }
+    every own in [0, result.size - 2, result.size - 1] { result[at].name != result[own].name }
   }
 
-  var rows: List<List<Text>> = [["Pupil", "Result", "Steps", "Peak cells"]]
-  for pupil in lesson.pupils { rows.push(row(label(pupil.name), pupil)) }
-  rows.push(row("(whole lesson)", lesson.teacher))
-  allowed = lesson.allowance
-  rows.push(["(allowed)", "", allowed.steps.with_commas(), allowed.cells.with_commas()])
-  if lesson.checks.is_empty() { return rows }
+  columns = columns_of(lesson)
+  var rows: List<Row> = [Row { name: "Pupil", entries: columns.map(column => column.heading) }]
+  for pupil in lesson.pupils {
+    figures = Figures { ..figures_of(pupil), score: score(pupil, lesson.checks.size) }
+    rows.push(figures.row(label(pupil.name), columns))
+  }
 
-  marks: List<Text> =
-    ["Passed"] + lesson.pupils.map(pupil => score(pupil, lesson.checks.size)) + ["", ""]
-  for at, edit cells in rows { cells.insert(2, marks[at]) }
+  // The teacher's account includes every pupil's.
+  rows.push(figures_of(lesson.teacher).row("(whole lesson)", columns))
+  allowed = Figures { steps: lesson.allowance.steps, peak_cells: lesson.allowance.cells }
+  rows.push(allowed.row("(allowed)", columns))
   rows
 }
 
-fn score(pupil: Outcome, check_count: Size) -> Text {
-  "{pupil.verdicts.count(verdict => verdict is :passed)}/{check_count}"
+// What a row can show. `score` is the number of checks that were passed, and the number in all.
+data Figures { result: Str = "", score: (Int, Int)? = none, steps: Int, peak_cells: Int }
+
+fn figures_of(outcome: Outcome) -> Figures {
+  Account { steps, peak_cells, .. } = outcome.account
+  Figures { result: result_of(outcome.ending, steps), steps, peak_cells }
 }
 
-fn row(name: Str, outcome: Outcome) -> List<Text> {
-  account = outcome.account
-  [
-    name,
-    result_of(outcome.ending, account.steps),
-    account.steps.with_commas(),
-    account.peak_cells.with_commas(),
-  ]
+fn score(pupil: Outcome, check_count: Size) -> (Int, Int) {
+  (pupil.verdicts.count(verdict => verdict is :passed), check_count)
+}
+
+fn Figures.row(self, take name: Text, columns: [Column]) -> Row {
+  Row { name, entries: columns.map(column => @entry(column)) }
+}
+
+fn Figures.entry(self, column: Column) -> Text {
+  match column {
+    :result => @result
+    :passed => if @score is some((passed, all)) { "{passed}/{all}" } else { "" }
+    :steps => @steps.with_commas()
+    :peak_cells => @peak_cells.with_commas()
+  }
 }
