@@ -103,7 +103,8 @@ inline fn Computation.try_operation(edit self, functions: [Function], edit meter
   none
 }
 
-fn Computation.steps_for(self, op: Op) -> Int {
+// Programs run about 6% slower unless this, `call` and `load` are inline.
+inline fn Computation.steps_for(self, op: Op) -> Int {
   match op {
     :load_callee(slot) | :call_instead(slot, _) => if @holds_function(slot) { 1 } else { 0 }
     :binary(operator) => 1 + operator.extra_steps(@stack.peek(1), @stack.peek(0))
@@ -234,14 +235,14 @@ fn Computation.execute(edit self, op: Op, functions: [Function], edit meter: Met
 
 // Enters the function that's below `count` arguments, and returns the position of its first
 // operation. The caller will go on after the operation at `ends_at`.
-fn Computation.call(edit self, count: Int, functions: [Function], ends_at: Int) -> Int {
+inline fn Computation.call(edit self, count: Int, functions: [Function], ends_at: Int) -> Int {
   function = callable(@stack.peek(count), count, functions)
   @callers.push(Frame { ..@frame, next: ends_at })
   @frame = Frame { function, base: @stack.slots.size - count }
   0
 }
 
-fn Computation.load(edit self, edit meter: Meter, slot: Int) {
+inline fn Computation.load(edit self, edit meter: Meter, slot: Int) {
   @stack.replace(edit meter, 0, Slot.borrowed(@stack.slots[@frame.base + slot].value))
 }
 
