@@ -99,7 +99,7 @@ test "under the default policy, classmates can't change how a pupil fares" (
 
 const policies = embed "../policies/"
 
-// The least that NOTES.md says the example policy needs for two pupils.
+// The least that README.md says the example policy needs for two pupils.
 const enough_for_two = Allowance { steps: 400_000, cells: 321_000 }
 
 test "no classmate stops any of our policies, or changes how the next pupil fares under it" {
