@@ -4,10 +4,8 @@ import server/scenarios { CommandResult, run_command, start_command, write_file 
 // Runs the scene on a simulated machine, whose command is the real main and whose disk starts with
 // these files.
 pub fn with_command(files: [(Text, Text)] = [], scene: fn()) {
-  scenarios.run(main, autostart: false, () => {
-    for (path, text) in files { write_file(path, text) }
-    scene()
-  })
+  contents = files.map(((path, text)) => (path[..], text.bytes))
+  scenarios.run(main, autostart: false, files: contents, scene)
 }
 
 pub const small_class: List<(Text, Text)> = [
